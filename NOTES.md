@@ -1,0 +1,24 @@
+# Notes
+
+## Open questions about the spec
+
+- **When is an attempt resolved?** The spec doesn't say. Here it's resolved for a group if a member
+  has committed it or a later change, or if a member that it needed never recorded it, since it then
+  can't have succeeded. Any other attempt that a member remembers is unresolved.
+- **What becomes of the change in an unresolved attempt?** It may have been committed elsewhere, so
+  the next change builds on it. A change that was reported as interrupted can therefore still take
+  effect. One that was refused never does.
+- **Should a repaired panel catch up by itself?** The spec only speaks of changes. So a panel keeps
+  its old timetable, and stays outside the deciding group, until it takes part in the next change.
+  Likewise the deciding group only shrinks with a change, and not with an outage alone.
+
+## Rules that must always hold
+
+1. Two separated groups never both commit a next timetable.
+2. A committed change is never undone: every later timetable builds on it.
+3. A group may make a change only if it has a majority of the group that made the last one. An exact
+   half is enough only if it includes that group's top-ranked panel.
+4. A group must also have such a share of every unresolved attempt that its members remember.
+5. A power cut never makes a panel forget its timetable, its promise or an attempt.
+6. A group that meets rules 3 and 4, and stays connected, gets its change. So the buildings can go
+   dark one by one, down to the top-ranked panel, and heating changes are still accepted.
