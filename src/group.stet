@@ -1,0 +1,62 @@
+// Groups of panels, and the rule for when one group may succeed another.
+
+// A panel's place in the ranking. Panel 0 is the top-ranked one.
+pub type PanelId = Size
+
+pub type Group { pub readonly members: List<PanelId> }
+  // The members are in order of rank, and none is there twice.
+  claim every j in 0..@members.size {
+    every i in 0..j { @members[i] < @members[j] }
+  }
+
+// How much of an earlier group is present.
+pub table Share    | is_enough: Bool {
+  majority         | true
+  half_with_top    | true
+  half_without_top | false
+  minority         | false
+}
+
+pub fn Group.of(panels: [PanelId]) -> Group {
+  claim every panel: PanelId { result.has(panel) == panels.has(panel) }
+
+  var members = copy panels
+  members.sort()
+  members.dedup()
+  Group { members }
+}
+
+pub fn Group.has(self, panel: PanelId) -> Bool { @members.has(panel) }
+
+pub fn Group.top_ranked(self) -> PanelId? { @members.first() }
+
+pub fn Group.votes_from(self, earlier: Group) -> Size {
+  earlier.members.count(panel => @has(panel))
+}
+
+pub fn Group.share_of(self, earlier: Group) -> Share {
+  claim result.is_enough == @satisfies(earlier)
+
+  present = @votes_from(earlier)
+  absent = earlier.members.size - present
+  if present > absent { return :majority }
+  if present < absent { return :minority }
+  if earlier.top_ranked() is some(top) and @has(top) { :half_with_top } else { :half_without_top }
+}
+
+// It has more than half of the earlier group, or exactly half, with the one that outranks the rest.
+pub spec fn Group.satisfies(self, earlier: Group) -> Bool {
+  opaque
+  twice_present = 2 * earlier.members.count(panel => @members.has(panel))
+  has_top = any top in earlier.members {
+    @members.has(top) and every other in earlier.members { top <= other }
+  }
+
+  twice_present > earlier.members.size or (twice_present == earlier.members.size and has_top)
+}
+
+// Two groups that both satisfy an earlier one have one of its panels in common.
+pub proof fn successors_overlap(a: Group, b: Group, earlier: Group) {
+  require a.satisfies(earlier), b.satisfies(earlier)
+  claim any panel in earlier.members { a.has(panel) and b.has(panel) }
+}
