@@ -1,0 +1,55 @@
+// What a panel keeps on disk about changes, committed or only attempted.
+import ./group { Group, PanelId }
+import ./timetable { Timetable }
+
+// Every try at a change has a round of its own. The leader's id breaks ties between numbers.
+pub data Round { number: Size, leader: PanelId }
+
+pub Round is Ordered
+
+// A timetable, and the group that took part in deciding it.
+pub data Session { round: Round, group: Group, timetable: Timetable }
+
+pub type Memory {
+  pub readonly committed: Session,
+  pub readonly attempts: List<Session>,  // recorded since then, and not known to be committed
+}
+
+// The round in which the panels were installed. It comes before any that a panel leads.
+pub const installation = Round { number: 0, leader: 0 }
+
+pub fn Memory.new(everyone: Group) -> Memory {
+  Memory {
+    committed: Session { round: installation, group: everyone, timetable: Timetable.blank() },
+    attempts: [],
+  }
+}
+
+// Whether it has this round's attempt, or a commit that makes the attempt unnecessary.
+pub fn Memory.covers(self, round: Round) -> Bool {
+  round <= @committed.round or @attempts.any(attempt => attempt.round == round)
+}
+
+pub fn Memory.record(edit self, attempt: Session) {
+  claim @covers(attempt.round)
+  claim every round: Round {
+    if (old self).covers(round) { @covers(round) }
+  }
+
+  claim @committed == old @committed
+
+  if not @covers(attempt.round) { @attempts.push(attempt) }
+}
+
+// Ignores a commit that arrives after a later one.
+pub fn Memory.commit(edit self, session: Session) {
+  claim every round: Round {
+    if (old self).covers(round) { @covers(round) }
+  }
+
+  claim @committed == if session.round > old @committed.round { session } else { old @committed }
+
+  if session.round <= @committed.round { return }
+  @committed = session
+  @attempts.retain(attempt => attempt.round > session.round)
+}

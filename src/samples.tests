@@ -1,0 +1,24 @@
+// Values that the tests of several modules need.
+import ./group { Group, PanelId }
+import ./memory { Memory, Round, Session }
+import ./timetable { Setting, Timetable }
+
+pub const morning = Setting { from: 6 * 60, temperature: 21.0 }
+pub const night = Setting { from: 22 * 60, temperature: 16.0 }
+
+pub fn round(number: Size) -> Round { Round { number, leader: 0 } }
+
+pub fn session(number: Size, members: [PanelId]) -> Session {
+  Session {
+    round: round(number),
+    group: Group.of(members),
+    timetable: Timetable.blank().with_change(morning),
+  }
+}
+
+// The memory of one of five panels, which has recorded these attempts since it was installed.
+pub fn memory_with(attempts: [Session]) -> Memory {
+  var remembered = Memory.new(Group.of([0, 1, 2, 3, 4]))
+  for attempt in attempts { remembered.record(attempt) }
+  remembered
+}
