@@ -1,0 +1,46 @@
+import ./samples { memory_with, round, session }
+
+fn report(from: PanelId, attempts: [Session] = []) -> Report {
+  Report { from, memory: memory_with(attempts) }
+}
+
+fn report_with_commit(from: PanelId, committed: Session) -> Report {
+  var memory = memory_with([])
+  memory.commit(committed)
+  Report { from, memory }
+}
+
+test "the majority is of the latest commit that any member knows of" {
+  shrunk = session(1, [0, 1, 2])
+  expect not Verdict.of([report(0), report(1)]).allows_change()
+  expect Verdict.of([report(0), report_with_commit(1, shrunk)]).allows_change()
+  expect not Verdict.of([report_with_commit(2, shrunk), report(3), report(4)]).allows_change()
+}
+
+test "an unresolved attempt binds the group, and is built on" {
+  attempt = session(1, [0, 1, 2])
+  expect not Verdict.of([report(2, [attempt]), report(3), report(4)]).allows_change()
+
+  verdict = Verdict.of([report(1, [attempt]), report(2, [attempt]), report(3)])
+  expect verdict.allows_change() and verdict.unresolved.size == 1
+  expect verdict.newest().round == round(1)
+}
+
+test "every unresolved attempt binds, and not only the newest" {
+  (older, newer) = (session(1, [0, 1, 2]), session(2, [2, 3, 4]))
+  verdict = Verdict.of([report(3, [newer]), report(2, [older, newer]), report(4, [newer])])
+  expect verdict.unresolved.map(attempt => attempt.round) == [round(1), round(2)]
+  expect not verdict.allows_change()
+}
+
+test "a later commit resolves an attempt" {
+  reports = [report(2, [session(1, [0, 1, 2])]), report_with_commit(3, session(2, [2, 3]))]
+  verdict = Verdict.of(reports)
+  expect verdict.allows_change() and verdict.unresolved.is_empty() and verdict.failed.is_empty()
+}
+
+test "a member that never recorded an attempt shows that it failed" {
+  verdict = Verdict.of([report(1, [session(1, [0, 1, 2, 3])]), report(2), report(4)])
+  expect verdict.allows_change() and verdict.newest().round == round(0)
+  expect verdict.failed.map(failure => failure.witness) == [2]
+}
