@@ -1,0 +1,155 @@
+// The rules that each control panel follows. A panel only reacts to events, and never touches the
+// network itself. Any panel can lead a change, in three exchanges:
+//
+// 1. It asks every panel what it remembers. Those that answer in time are the group, and each of
+//    them promises to record no attempt from an earlier round.
+// 2. If the verdict on their reports allows it, it has them record an attempt.
+// 3. Once all of them have, it tells them to commit.
+import ./group { Group, PanelId }
+import ./memory { Memory, Round, Session, installation }
+import ./timetable { Setting }
+import ./verdict { Report, Verdict }
+
+pub type Message =
+  | ask(Round)
+  | report(Round, Memory)
+  | outdated(asked: Round, promised: Round)
+  | attempt(Session)
+  | recorded(Round)
+  | commit(Session)
+
+// What a panel shows on its display.
+pub type Notice =
+  | unanswered
+  | judged(Verdict)
+  | recorded(Session)
+  | declined(Session)
+  | gave_up(Session, silent: List<PanelId>)
+  | committed(Session)
+
+pub data Reaction { message: Message? = none, notice: Notice? = none }
+
+// How far a panel has got with the change that it's leading.
+pub type Task = idle | gathering(Gathering) | confirming(Confirming)
+pub data Gathering { round: Round, change: Setting, reports: List<Report> }
+pub data Confirming { attempt: Session, recorded_by: List<PanelId> }
+
+// A power cut loses the task. The rest is on disk before a reaction is sent.
+pub type Panel {
+  pub readonly id: PanelId,
+  pub readonly promised: Round,
+  pub readonly memory: Memory,
+  pub readonly task: Task,
+}
+
+pub fn Message.recipients(self, everyone: Group) -> List<PanelId> {
+  match self {
+    :ask(_) => everyone.members
+    :report(round, _) | :outdated(round, _) | :recorded(round) => [round.leader]
+    :attempt(session) | :commit(session) => session.group.members
+  }
+}
+
+pub fn Panel.new(id: PanelId, everyone: Group) -> Panel {
+  Panel { id, promised: installation, memory: Memory.new(everyone), task: :idle }
+}
+
+// Starts to lead a change, and abandons any that it was leading.
+pub fn Panel.request(edit self, change: Setting) -> Reaction {
+  round = Round { number: @promised.number + 1, leader: @id }
+  @promised = round
+  @task = :gathering(Gathering { round, change, reports: [] })
+  Reaction { message: :ask(round) }
+}
+
+pub fn Panel.receive(edit self, from: PanelId, message: Message) -> Reaction {
+  match message {
+    :ask(round) => @answer(round)
+    :report(round, memory) => @collect(round, Report { from, memory })
+    :outdated(asked, promised) => @ask_again(asked, promised)
+    :attempt(session) => @record(session)
+    :recorded(round) => @count_record(round, from)
+    :commit(session) => @commit(session)
+  }
+}
+
+// The leader stops waiting for answers. It's safe for this to happen at any moment.
+pub fn Panel.time_out(edit self) -> Reaction {
+  match replace(edit @task, :idle) {
+    :idle => Reaction {}
+    :gathering(gathered) => @decide(gathered)
+    :confirming(waiting) => {
+      silent = waiting.attempt.group.members.filter(member => not waiting.recorded_by.has(member))
+      Reaction { notice: :gave_up(waiting.attempt, silent) }
+    }
+  }
+}
+
+pub fn Panel.lose_power(edit self) {
+  claim @promised == old @promised and @memory == old @memory
+
+  @task = :idle
+}
+
+fn Panel.answer(edit self, round: Round) -> Reaction {
+  if round < @promised { return Reaction { message: :outdated(round, @promised) } }
+  @promised = round
+  Reaction { message: :report(round, @memory) }
+}
+
+fn Panel.collect(edit self, round: Round, report: Report) -> Reaction {
+  if edit @task is :gathering(gathering) and gathering.round == round {
+    gathering.reports.push(report)
+  }
+
+  Reaction {}
+}
+
+// A leader that was cut off has missed some rounds, and starts again after them.
+fn Panel.ask_again(edit self, asked: Round, promised: Round) -> Reaction {
+  :gathering(gathering) = @task else return Reaction {}
+  if gathering.round != asked { return Reaction {} }
+  change = gathering.change
+  if promised > @promised { @promised = promised }
+  @request(change)
+}
+
+fn Panel.decide(edit self, gathered: Gathering) -> Reaction {
+  if gathered.reports.is_empty() { return Reaction { notice: :unanswered } }
+  verdict = Verdict.of(gathered.reports)
+  if not verdict.allows_change() { return Reaction { notice: :judged(verdict) } }
+
+  timetable = verdict.newest().timetable.with_change(gathered.change)
+  attempt = Session { round: gathered.round, group: verdict.group, timetable }
+  @task = :confirming(Confirming { attempt, recorded_by: [] })
+  Reaction { message: :attempt(attempt), notice: :judged(verdict) }
+}
+
+// A later leader was told what this panel remembers, and relies on nothing older being added.
+fn Panel.record(edit self, attempt: Session) -> Reaction {
+  if attempt.round < @promised { return Reaction { notice: :declined(attempt) } }
+  @promised = attempt.round
+  @memory.record(attempt)
+  Reaction { message: :recorded(attempt.round), notice: :recorded(attempt) }
+}
+
+// A majority of the group wouldn't do, since a later group may hold any one of its members.
+fn Panel.count_record(edit self, round: Round, from: PanelId) -> Reaction {
+  :confirming(waiting) = edit @task else return Reaction {}
+  if waiting.attempt.round != round { return Reaction {} }
+  waiting.recorded_by.push_unique(from)
+  if not waiting.attempt.group.members.all(member => waiting.recorded_by.has(member)) {
+    return Reaction {}
+  }
+
+  message = Message.commit(waiting.attempt)
+  @task = :idle
+  Reaction { message }
+}
+
+fn Panel.commit(edit self, session: Session) -> Reaction {
+  if session.round <= @memory.committed.round { return Reaction {} }
+  if session.round > @promised { @promised = session.round }
+  @memory.commit(session)
+  Reaction { notice: :committed(session) }
+}
