@@ -20,5 +20,6 @@
    half is enough only if it includes that group's top-ranked panel.
 4. A group must also have such a share of every unresolved attempt that its members remember.
 5. A power cut never makes a panel forget its timetable, its promise or an attempt.
-6. A group that meets rules 3 and 4, and stays connected, gets its change. So the buildings can go
-   dark one by one, down to the top-ranked panel, and heating changes are still accepted.
+6. A group that meets rules 3 and 4 gets its change, if it stays connected and no other change
+   competes. So the buildings can go dark one by one, down to the top-ranked panel, and heating
+   changes are still accepted.

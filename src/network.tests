@@ -1,0 +1,110 @@
+import random
+import ./memory { Round }
+import ./samples { morning, night }
+
+fn Network.deliver_all(edit self) {
+  while not @in_flight.is_empty() {
+    _ = @deliver(0)
+    @discard(0)
+  }
+}
+
+fn Network.change(edit self, leader: PanelId, change: Setting) {
+  @request(leader, change)
+  @deliver_all()
+  _ = @time_out(leader)
+  @deliver_all()
+}
+
+fn Network.versions(self) -> List<Size> {
+  @panels.map(panel => panel.memory.committed.timetable.version)
+}
+
+test "changes go on as the panels go dark one by one, down to the top-ranked one" {
+  count = each(1..=9)
+  var network = Network.new(count)
+  for last in reverse 1..count {
+    network.switch_off(last)
+    network.change(last - 1, morning)
+  }
+
+  expect network.versions() == List.filled_by(count, panel => count - 1 - panel)
+}
+
+test "the panels that come back first can't outvote the few that carried on" {
+  var network = Network.new(5)
+  network.split([Group.of([0, 1, 2])])
+  network.change(0, morning)
+  network.split([Group.of([0, 1])])
+  network.change(4, night)
+  expect network.versions() == [1, 1, 1, 0, 0]
+
+  network.change(1, night)
+  expect network.versions() == [2, 2, 1, 0, 0]
+}
+
+test "when all the panels lead a change at once, just one is committed" (seed: u64) {
+  var rng = random.new(seed), network = Network.new(4)
+  for leader in 0..4 { network.request(leader, Setting { ..morning, from: leader }) }
+  for _ in 0..2 {
+    while not network.in_flight.is_empty() {
+      at = rng.below(network.in_flight.size)
+      _ = network.deliver(at)
+      network.discard(at)
+    }
+
+    for leader in 0..4 { _ = network.time_out(leader) }
+  }
+
+  expect network.versions() == [1, 1, 1, 1]
+  settings = network.panels[0].memory.committed.timetable.settings
+  expect network.panels.all(panel => panel.memory.committed.timetable.settings == settings)
+}
+
+// Takes one random step. Each change is for a new time of day, so a timetable shows its history.
+fn Network.disturb(edit self, edit rng: random.Rng, step: Size) {
+  panel = rng.below(@panels.size)
+  match rng.below(100) {
+    0 => @switch_off(panel)
+    1..=4 => @switch_on(panel)
+    5..=6 => @split([Group.of(@everyone.members.filter(_ => rng.chance(0.4)))])
+    7 => _ = @time_out(panel)
+    8 => if @wiring.has_power(panel) { @request(panel, Setting { ..night, from: step }) }
+    else => if not @in_flight.is_empty() {
+      at = rng.below(@in_flight.size)
+      if rng.chance(0.95) { _ = @deliver(at) }
+      if rng.chance(0.9) { @discard(at) }
+    } else if @panels.find_where(each => each.task is not :idle) is some(leader) {
+      _ = @time_out(leader)
+    } else if @wiring.has_power(panel) {
+      @request(panel, Setting { ..morning, from: step })
+    }
+  }
+}
+
+test "through any faults there's one line of timetables, and a full repair revives it" (seed: u64) {
+  var rng = random.new(seed)
+  var network = Network.new(rng.between(2, 6)), commits = Map<Size, (Round, List<Setting>)>()
+  for step in 0..600 {
+    network.disturb(edit rng, step)
+    for panel in network.panels {
+      session = panel.memory.committed
+      commit = (session.round, session.timetable.settings)
+      expect commits.get_or_insert(session.timetable.version, commit) == commit
+    }
+
+    groups = network.wiring.connected_groups()
+    expect groups.count(group => network.verdict_on(group).allows_change()) <= 1
+  }
+
+  network.split([])
+  for panel in 0..network.panels.size { network.switch_on(panel) }
+
+  // A leader that was still asking could start a later round, and overtake the last change.
+  for panel in 0..network.panels.size { _ = network.time_out(panel) }
+  last_change = Setting { ..night, from: 23 * 60 }
+  network.change(rng.below(network.panels.size), last_change)
+  final = network.panels[0].memory.committed.timetable
+  expect final.settings.has(last_change) and network.versions().all(each => each == final.version)
+  for _, (_, settings) in commits { expect settings.all(setting => final.settings.has(setting)) }
+}
