@@ -30,12 +30,17 @@ pub fn Memory.covers(self, round: Round) -> Bool {
   round <= @committed.round or @attempts.any(attempt => attempt.round == round)
 }
 
+pub spec fn Memory.covers_all_of(self, other: Memory) -> Bool {
+  every round: Round { not other.covers(round) or @covers(round) }
+}
+
+pub spec fn Memory.has_nothing_after(self, round: Round) -> Bool {
+  @committed.round <= round and every attempt in @attempts { attempt.round <= round }
+}
+
 pub fn Memory.record(edit self, attempt: Session) {
   claim @covers(attempt.round)
-  claim every round: Round {
-    if (old self).covers(round) { @covers(round) }
-  }
-
+  claim @covers_all_of(old self)
   claim @committed == old @committed
 
   if not @covers(attempt.round) { @attempts.push(attempt) }
@@ -43,10 +48,7 @@ pub fn Memory.record(edit self, attempt: Session) {
 
 // Ignores a commit that arrives after a later one.
 pub fn Memory.commit(edit self, session: Session) {
-  claim every round: Round {
-    if (old self).covers(round) { @covers(round) }
-  }
-
+  claim @covers_all_of(old self)
   claim @committed == if session.round > old @committed.round { session } else { old @committed }
 
   if session.round <= @committed.round { return }

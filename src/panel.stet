@@ -5,6 +5,7 @@
 //    them promises to record no attempt from an earlier round.
 // 2. If the verdict on their reports allows it, it has them record an attempt.
 // 3. Once all of them have, it tells them to commit.
+import ./conduct { is_proper }
 import ./group { Group, PanelId }
 import ./memory { Memory, Round, Session, installation }
 import ./timetable { Setting }
@@ -41,6 +42,10 @@ pub type Panel {
   pub readonly memory: Memory,
   pub readonly task: Task,
 }
+  claim @promised >= installation and @memory.has_nothing_after(@promised)
+  claim if @task is :gathering(gathering) {
+    gathering.round.leader == @id and installation < gathering.round <= @promised
+  }
 
 pub fn Message.recipients(self, everyone: Group) -> List<PanelId> {
   match self {
@@ -56,6 +61,8 @@ pub fn Panel.new(id: PanelId, everyone: Group) -> Panel {
 
 // Starts to lead a change, and abandons any that it was leading.
 pub fn Panel.request(edit self, change: Setting) -> Reaction {
+  claim is_proper(old self, :local, self, result)
+
   round = Round { number: @promised.number + 1, leader: @id }
   @promised = round
   @task = :gathering(Gathering { round, change, reports: [] })
@@ -63,6 +70,8 @@ pub fn Panel.request(edit self, change: Setting) -> Reaction {
 }
 
 pub fn Panel.receive(edit self, from: PanelId, message: Message) -> Reaction {
+  claim is_proper(old self, :heard(from, message), self, result)
+
   match message {
     :ask(round) => @answer(round)
     :report(round, memory) => @collect(round, Report { from, memory })
@@ -75,6 +84,8 @@ pub fn Panel.receive(edit self, from: PanelId, message: Message) -> Reaction {
 
 // The leader stops waiting for answers. It's safe for this to happen at any moment.
 pub fn Panel.time_out(edit self) -> Reaction {
+  claim is_proper(old self, :local, self, result)
+
   match replace(edit @task, :idle) {
     :idle => Reaction {}
     :gathering(gathered) => @decide(gathered)
@@ -87,6 +98,7 @@ pub fn Panel.time_out(edit self) -> Reaction {
 
 pub fn Panel.lose_power(edit self) {
   claim @promised == old @promised and @memory == old @memory
+  claim is_proper(old self, :local, self, Reaction {})
 
   @task = :idle
 }
