@@ -1,8 +1,12 @@
 // Why dynamic voting is safe. Nothing here runs: the ledger is a record, for proofs alone, of all
 // that the panels have ever proposed, recorded and promised.
+part ledger_steps
+
+import ./conduct { Step }
 import ./group { PanelId, successors_overlap }
 import ./memory { Memory, Round, Session, installation }
-import ./verdict { Report, Verdict, has_failed, is_listed, is_remembered }
+import ./panel { Message, Panel }
+import ./verdict { Report, Verdict, is_listed, is_remembered }
 
 // An attempt, with the grounds that its leader had for it.
 pub data Proposal { session: Session, reports: List<Report>, verdict: Verdict }
