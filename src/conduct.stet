@@ -1,18 +1,11 @@
-// All that the proof of safety needs to know about one step of a panel. Each of Panel's methods
-// claims to keep to this, so the proof about the whole network never looks inside them.
+// All that the proof of safety needs to know about one step of a panel. Panel.handle claims to
+// keep to this, so the proof about the whole network never looks inside it.
 import ./group { PanelId }
 import ./ledger { Proposal }
 import ./memory { Session }
-import ./panel { Confirming, Gathering, Message, Panel, Reaction }
+import ./panel { Event, Gathering, Message, Panel, Reaction }
 
-// What set a step off.
-pub spec type Cause = local | heard(from: PanelId, Message)
-
-pub spec data Step { before: Panel, cause: Cause, after: Panel, reaction: Reaction }
-
-pub spec fn is_proper(before: Panel, cause: Cause, after: Panel, reaction: Reaction) -> Bool {
-  Step { before, cause, after, reaction }.is_proper()
-}
+pub spec data Step { before: Panel, event: Event, after: Panel, reaction: Reaction }
 
 pub spec fn Step.is_proper(self) -> Bool {
   @after.id == @before.id
@@ -28,9 +21,9 @@ pub spec fn Step.keeps_memory(self) -> Bool {
   now.covers_all_of(was)
     and now.committed.round >= was.committed.round
     and (now.committed == was.committed
-      or @cause is :heard(_, :commit(told)) and told == now.committed)
+      or @event is :heard(_, :commit(told)) and told == now.committed)
     and every attempt in now.attempts {
-      was.attempts.has(attempt) or @cause is :heard(_, :attempt(told)) and told == attempt
+      was.attempts.has(attempt) or @event is :heard(_, :attempt(told)) and told == attempt
     }
 }
 
@@ -72,7 +65,7 @@ pub spec fn Step.gathers(self, now: Gathering) -> Bool {
   :gathering(was) = @before.task else return false
   was.round == now.round and every report in now.reports {
     was.reports.has(report)
-      or (@cause is :heard(from, :report(round, memory))
+      or (@event is :heard(from, :report(round, memory))
         and from == report.from
         and round == now.round
         and memory == report.memory)
@@ -90,5 +83,5 @@ pub spec fn Step.was_awaiting(self, attempt: Session) -> Bool {
 // The member has said that it recorded the attempt, in this step or an earlier one.
 pub spec fn Step.has_word_from(self, member: PanelId, attempt: Session) -> Bool {
   (@before.task is :confirming(was) and was.attempt == attempt and was.recorded_by.has(member))
-    or (@cause is :heard(from, :recorded(round)) and from == member and round == attempt.round)
+    or (@event is :heard(from, :recorded(round)) and from == member and round == attempt.round)
 }

@@ -18,6 +18,15 @@ pub spec data Ledger {
   promises: SpecMap<PanelId, Round>,
 }
 
+pub spec fn Ledger.new(installed: Session) -> Ledger {
+  Ledger {
+    installed,
+    proposals: SpecMap<Round, Proposal>(),
+    records: SpecSet<(PanelId, Round)>(),
+    promises: SpecMap<PanelId, Round>(),
+  }
+}
+
 pub spec fn Ledger.promise_of(self, panel: PanelId) -> Round {
   @promises.get(panel) else installation
 }

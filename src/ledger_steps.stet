@@ -70,7 +70,7 @@ pub spec fn Ledger.permits(self, step: Step) -> Bool {
   @is_valid()
     and @describes(step.before)
     and step.is_proper()
-    and (step.cause is not :heard(from, message) or @vouches_for(from, message))
+    and (step.event is not :heard(from, message) or @vouches_for(from, message))
 }
 
 pub proof fn step_extends(ledger: Ledger, step: Step) {

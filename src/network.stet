@@ -1,7 +1,13 @@
 // A simulated network of panels. Its caller decides when each message arrives and when each leader
 // stops waiting, so messages can be lost, delayed, reordered and repeated.
+import ./conduct { Step }
 import ./group { Group, PanelId }
-import ./panel { Message, Notice, Panel, Reaction }
+import ./ledger {
+  Ledger, step_describes_others, step_describes_panel, step_extends, step_keeps_valid,
+  step_sends_truth, stays_true,
+}
+import ./memory { Memory }
+import ./panel { Event, Message, Notice, Panel }
 import ./timetable { Setting }
 import ./verdict { Report, Verdict }
 import ./wiring { Wiring }
@@ -13,7 +19,11 @@ pub type Network {
   pub readonly panels: List<Panel>,
   pub readonly wiring: Wiring,
   pub readonly in_flight: Deque<Envelope>,  // oldest first
+  ledger: ProofOnly<Ledger>,
 }
+  claim @ledger.is_valid()
+  claim every id, panel in @panels { panel.id == id and @ledger.describes(panel) }
+  claim every envelope in @in_flight { @ledger.vouches_for(envelope.from, envelope.message) }
 
 pub fn Network.new(panel_count: Size) -> Network {
   everyone = Group.of(List.filled_by(panel_count, panel => panel))
@@ -22,12 +32,13 @@ pub fn Network.new(panel_count: Size) -> Network {
     panels: List.filled_by(panel_count, panel => Panel.new(panel, everyone)),
     wiring: Wiring.new(panel_count),
     in_flight: Deque(),
+    ledger: proof_only(Ledger.new(Memory.new(everyone).committed)),
   }
 }
 
 pub fn Network.switch_off(edit self, panel: PanelId) {
   @wiring.set_power(panel, false)
-  @panels[panel].lose_power()
+  _ = @step(panel, :lost_power)
 }
 
 pub fn Network.switch_on(edit self, panel: PanelId) { @wiring.set_power(panel, true) }
@@ -37,24 +48,17 @@ pub fn Network.split(edit self, parts: [Group]) { @wiring.split(parts) }
 pub fn Network.request(edit self, leader: PanelId, change: Setting) {
   require @wiring.has_power(leader)
 
-  reaction = @panels[leader].request(change)
-  post(edit @in_flight, leader, reaction, @everyone)
+  _ = @step(leader, :requested(change))
 }
 
-pub fn Network.time_out(edit self, leader: PanelId) -> Notice? {
-  reaction = @panels[leader].time_out()
-  post(edit @in_flight, leader, reaction, @everyone)
-  reaction.notice
-}
+pub fn Network.time_out(edit self, leader: PanelId) -> Notice? { @step(leader, :timed_out) }
 
 // Hands a message to its recipient, if the wiring carries it. It stays in flight until it's
 // discarded, so it can arrive any number of times.
 pub fn Network.deliver(edit self, at: Size) -> Notice? {
   Envelope { from, to, message } = copy @in_flight[at]
   if not @wiring.carries(from, to) { return none }
-  reaction = @panels[to].receive(from, message)
-  post(edit @in_flight, to, reaction, @everyone)
-  reaction.notice
+  @step(to, :heard(from, message))
 }
 
 pub fn Network.discard(edit self, at: Size) { @in_flight.remove(at) }
@@ -64,7 +68,41 @@ pub fn Network.verdict_on(self, group: Group) -> Verdict {
   Verdict.of(group.members.map(from => Report { from, memory: @panels[from].memory }))
 }
 
-fn post(edit in_flight: Deque<Envelope>, from: PanelId, reaction: Reaction, everyone: Group) {
-  message = reaction.message else return
-  for to in message.recipients(everyone) { in_flight.push_back(Envelope { from, to, message }) }
+// Every change to a panel goes through here.
+fn Network.step(edit self, id: PanelId, event: Event) -> Notice? {
+  require id < @panels.size
+  proved require if event is :heard(from, message) { @ledger.vouches_for(from, message) }
+
+  spec before = @panels[id]
+  spec others = @panels
+  spec ledger = @ledger
+  reaction = @panels[id].handle(event)
+  spec step = Step { before, event, after: @panels[id], reaction }
+  @ledger = proof_only(ledger.after(step))
+  proof {
+    prove ledger.permits(step)
+    step_extends(ledger, step)
+    step_keeps_valid(ledger, step)
+    step_describes_panel(ledger, step)
+    prove every other in others { other.id == id or @ledger.describes(other) } by {
+      step_describes_others(ledger, step, other)
+    }
+
+    prove every envelope in @in_flight { @ledger.vouches_for(envelope.from, envelope.message) } by {
+      stays_true(ledger, @ledger, envelope.from, envelope.message)
+    }
+  }
+
+  if reaction.message is some(message) {
+    proof step_sends_truth(ledger, step, message)
+    for to in message.recipients(@everyone) {
+      invariant every envelope in @in_flight {
+        @ledger.vouches_for(envelope.from, envelope.message)
+      }
+
+      @in_flight.push_back(Envelope { from: id, to, message })
+    }
+  }
+
+  reaction.notice
 }

@@ -5,7 +5,7 @@
 //    them promises to record no attempt from an earlier round.
 // 2. If the verdict on their reports allows it, it has them record an attempt.
 // 3. Once all of them have, it tells them to commit.
-import ./conduct { is_proper }
+import ./conduct { Step }
 import ./group { Group, PanelId }
 import ./memory { Memory, Round, Session, installation }
 import ./timetable { Setting }
@@ -18,6 +18,8 @@ pub type Message =
   | attempt(Session)
   | recorded(Round)
   | commit(Session)
+
+pub type Event = requested(Setting) | heard(from: PanelId, Message) | timed_out | lost_power
 
 // What a panel shows on its display.
 pub type Notice =
@@ -59,19 +61,30 @@ pub fn Panel.new(id: PanelId, everyone: Group) -> Panel {
   Panel { id, promised: installation, memory: Memory.new(everyone), task: :idle }
 }
 
-// Starts to lead a change, and abandons any that it was leading.
-pub fn Panel.request(edit self, change: Setting) -> Reaction {
-  claim is_proper(old self, :local, self, result)
+pub fn Panel.handle(edit self, event: Event) -> Reaction {
+  claim Step { before: old self, event, after: self, reaction: result }.is_proper()
+  claim if event is :lost_power { @promised == old @promised and @memory == old @memory }
 
+  match event {
+    :requested(change) => @request(change)
+    :heard(from, message) => @receive(from, message)
+    :timed_out => @time_out()
+    :lost_power => {
+      @task = :idle
+      Reaction {}
+    }
+  }
+}
+
+// Starts to lead a change, and abandons any that it was leading.
+fn Panel.request(edit self, change: Setting) -> Reaction {
   round = Round { number: @promised.number + 1, leader: @id }
   @promised = round
   @task = :gathering(Gathering { round, change, reports: [] })
   Reaction { message: :ask(round) }
 }
 
-pub fn Panel.receive(edit self, from: PanelId, message: Message) -> Reaction {
-  claim is_proper(old self, :heard(from, message), self, result)
-
+fn Panel.receive(edit self, from: PanelId, message: Message) -> Reaction {
   match message {
     :ask(round) => @answer(round)
     :report(round, memory) => @collect(round, Report { from, memory })
@@ -83,9 +96,7 @@ pub fn Panel.receive(edit self, from: PanelId, message: Message) -> Reaction {
 }
 
 // The leader stops waiting for answers. It's safe for this to happen at any moment.
-pub fn Panel.time_out(edit self) -> Reaction {
-  claim is_proper(old self, :local, self, result)
-
+fn Panel.time_out(edit self) -> Reaction {
   match replace(edit @task, :idle) {
     :idle => Reaction {}
     :gathering(gathered) => @decide(gathered)
@@ -94,13 +105,6 @@ pub fn Panel.time_out(edit self) -> Reaction {
       Reaction { notice: :gave_up(waiting.attempt, silent) }
     }
   }
-}
-
-pub fn Panel.lose_power(edit self) {
-  claim @promised == old @promised and @memory == old @memory
-  claim is_proper(old self, :local, self, Reaction {})
-
-  @task = :idle
 }
 
 fn Panel.answer(edit self, round: Round) -> Reaction {

@@ -5,7 +5,7 @@ fn panel(id: PanelId) -> Panel { Panel.new(id, Group.of([0, 1, 2, 3, 4])) }
 // Panel 0, once it has asked for a change in round 1 and these panels have reported.
 fn leader_hearing(reporters: [PanelId], attempts: [Session] = []) -> Panel {
   var leader = panel(0)
-  _ = leader.request(night)
+  _ = leader.handle(:requested(night))
   for from in reporters {
     _ = leader.receive(from, :report(round(1), memory_with(attempts)))
   }
@@ -15,7 +15,8 @@ fn leader_hearing(reporters: [PanelId], attempts: [Session] = []) -> Panel {
 
 test "a leader commits only when every member has recorded its attempt" {
   var leader = leader_hearing([0, 1, 2])
-  expect leader.time_out().message is some(:attempt(attempt)) and attempt.group.members == [0, 1, 2]
+  expect leader.handle(:timed_out).message is some(:attempt(attempt))
+    and attempt.group.members == [0, 1, 2]
   for from in [0, 1, 1, 4] {
     expect leader.receive(from, :recorded(round(1))).message is none
   }
@@ -26,20 +27,20 @@ test "a leader commits only when every member has recorded its attempt" {
 
 test "a minority attempts nothing, however often its reports arrive" {
   var leader = leader_hearing([0, 1, 1, 1])
-  expect leader.time_out().message is none and leader.task is :idle
+  expect leader.handle(:timed_out).message is none and leader.task is :idle
 }
 
 test "a report for another round doesn't count" {
   var leader = leader_hearing([])
   _ = leader.receive(1, :report(round(7), memory_with([])))
-  expect leader.time_out().notice is some(:unanswered)
+  expect leader.handle(:timed_out).notice is some(:unanswered)
 }
 
 test "a leader that gives up names those who didn't confirm" {
   var leader = leader_hearing([0, 1, 2])
-  _ = leader.time_out()
+  _ = leader.handle(:timed_out)
   _ = leader.receive(1, :recorded(round(1)))
-  expect leader.time_out().notice is some(:gave_up(_, silent)) and silent == [0, 2]
+  expect leader.handle(:timed_out).notice is some(:gave_up(_, silent)) and silent == [0, 2]
 }
 
 test "an outdated leader asks again, and builds on the attempt that it hears of" {
@@ -51,7 +52,7 @@ test "an outdated leader asks again, and builds on the attempt that it hears of"
     _ = leader.receive(from, :report(round(6), memory_with([session(5, [0, 1, 2])])))
   }
 
-  expect leader.time_out().message is some(:attempt(attempt))
+  expect leader.handle(:timed_out).message is some(:attempt(attempt))
     and attempt.timetable.settings == [morning, night]
 }
 
@@ -59,7 +60,7 @@ test "a promise and an attempt outlast a power cut" {
   var member = panel(1)
   _ = member.receive(0, :attempt(session(1, [0, 1, 2])))
   _ = member.receive(0, :ask(round(3)))
-  member.lose_power()
+  _ = member.handle(:lost_power)
   expect member.receive(0, :attempt(session(2, [0, 1, 2]))).notice is some(:declined(_))
   expect member.receive(0, :ask(round(2))).message is some(:outdated(_, _))
   expect member.receive(0, :ask(round(4))).message is some(:report(_, memory))
