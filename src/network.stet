@@ -1,12 +1,14 @@
 // A simulated network of panels. Its caller decides when each message arrives and when each leader
 // stops waiting, so messages can be lost, delayed, reordered and repeated.
+part guarantees
+
 import ./conduct { Step }
-import ./group { Group, PanelId }
+import ./group { Group, PanelId, successors_overlap }
 import ./ledger {
-  Ledger, step_describes_others, step_describes_panel, step_extends, step_keeps_valid,
-  step_sends_truth, stays_true,
+  Ledger, builds_on_decided, hears_of, step_describes_others, step_describes_panel, step_extends,
+  step_keeps_valid, step_sends_truth, stays_true,
 }
-import ./memory { Memory }
+import ./memory { Memory, Round, Session }
 import ./panel { Event, Message, Notice, Panel }
 import ./timetable { Setting }
 import ./verdict { Report, Verdict }
@@ -24,6 +26,7 @@ pub type Network {
   claim @ledger.is_valid()
   claim every id, panel in @panels { panel.id == id and @ledger.describes(panel) }
   claim every envelope in @in_flight { @ledger.vouches_for(envelope.from, envelope.message) }
+  claim every method { @follows(old self) }
 
 pub fn Network.new(panel_count: Size) -> Network {
   everyone = Group.of(List.filled_by(panel_count, panel => panel))
@@ -65,6 +68,8 @@ pub fn Network.discard(edit self, at: Size) { @in_flight.remove(at) }
 
 // What a leader would conclude if it heard from just this group now.
 pub fn Network.verdict_on(self, group: Group) -> Verdict {
+  claim @is_verdict_on(group, result)
+
   Verdict.of(group.members.map(from => Report { from, memory: @panels[from].memory }))
 }
 

@@ -65,6 +65,19 @@ pub fn Panel.handle(edit self, event: Event) -> Reaction {
   claim Step { before: old self, event, after: self, reaction: result }.is_proper()
   claim if event is :lost_power { @promised == old @promised and @memory == old @memory }
 
+  // A leader that has heard from anyone makes an attempt exactly when the verdict allows it, and
+  // the attempt adds the change that was asked for.
+  claim if event is :timed_out
+      and old @task is :gathering(gathered)
+      and not gathered.reports.is_empty() {
+    result.notice is some(:judged(verdict))
+      and verdict.is_drawn_from(gathered.reports)
+      and (result.message is not none) == verdict.is_satisfied()
+      and (result.message is none
+        or result.message is some(:attempt(attempt))
+          and attempt.timetable.history == verdict.newest().timetable.history + [gathered.change])
+  }
+
   match event {
     :requested(change) => @request(change)
     :heard(from, message) => @receive(from, message)

@@ -1,0 +1,101 @@
+// What holds for any number of panels, whatever happens to their power, wiring and messages.
+part of network
+
+// It could be a later state of the same network. Every method of Network claims this of its result,
+// and by `follows_in_turn` it then holds after any series of them.
+pub spec fn Network.follows(self, earlier: Network) -> Bool {
+  @panels.size == earlier.panels.size
+    and every session: Session {
+      not earlier.ledger.is_decided(session) or @ledger.is_decided(session)
+    }
+    and every id, panel in @panels {
+      panel.memory.committed.round >= earlier.panels[id].memory.committed.round
+    }
+}
+
+pub proof fn follows_in_turn(first: Network, second: Network, third: Network) {
+  require second.follows(first), third.follows(second)
+  claim third.follows(first)
+}
+
+// Take what one panel has committed at one time, and what any panel has committed at the same or a
+// later time. If the two have the same version, they are the same change by the same group.
+// Otherwise the higher version builds on the lower.
+pub proof fn one_line_of_timetables(earlier: Network, later: Network, a: PanelId, b: PanelId) {
+  require later.follows(earlier), a < earlier.panels.size, b < later.panels.size
+
+  spec one = earlier.panels[a].memory.committed
+  spec other = later.panels[b].memory.committed
+  claim if one.timetable.version == other.timetable.version { one == other }
+  claim if one.timetable.version < other.timetable.version {
+    other.timetable.builds_on(one.timetable)
+  }
+
+  claim if one.timetable.version > other.timetable.version {
+    one.timetable.builds_on(other.timetable)
+  }
+
+  prove earlier.ledger.is_decided(one) and later.ledger.is_decided(other)
+  prove later.ledger.is_decided(one)
+  if one.round < other.round { builds_on_decided(later.ledger, one, other) }
+  if other.round < one.round { builds_on_decided(later.ledger, other, one) }
+}
+
+// No panel ever goes back to an older timetable, or drops a change that it has committed.
+pub proof fn nothing_is_undone(earlier: Network, later: Network, panel: PanelId) {
+  require later.follows(earlier), panel < earlier.panels.size
+
+  spec was = earlier.panels[panel].memory.committed
+  spec now = later.panels[panel].memory.committed
+  claim now.timetable.builds_on(was.timetable)
+
+  prove earlier.ledger.is_decided(was) and later.ledger.is_decided(now)
+  prove later.ledger.is_decided(was)
+  if was.round < now.round { builds_on_decided(later.ledger, was, now) }
+}
+
+// At any moment, two groups that may both make a change have a panel in common.
+pub proof fn one_deciding_group(
+  network: Network,
+  a: Group,
+  ours: Verdict,
+  b: Group,
+  theirs: Verdict,
+) {
+  require network.is_verdict_on(a, ours), network.is_verdict_on(b, theirs)
+  require ours.allows_change(), theirs.allows_change()
+  claim any panel in a.members { b.has(panel) }
+
+  common = if ours.committed.round > theirs.committed.round {
+    ours.committed
+  } else {
+    theirs.committed
+  }
+
+  tells_all(network, a, ours, common.round)
+  tells_all(network, b, theirs, common.round)
+  hears_of(network.ledger, ours, network.reports_of(a), common)
+  hears_of(network.ledger, theirs, network.reports_of(b), common)
+  successors_overlap(ours.group, theirs.group, common.group)
+}
+
+proof fn tells_all(network: Network, group: Group, verdict: Verdict, up_to: Round) {
+  require network.is_verdict_on(group, verdict), verdict.is_satisfied()
+  claim network.ledger.supports(verdict, network.reports_of(group), up_to)
+  claim network.ledger.is_decided(verdict.committed)
+  claim every panel in verdict.group.members { group.has(panel) }
+}
+
+pub spec fn Network.is_verdict_on(self, group: Group, verdict: Verdict) -> Bool {
+  @has_all_of(group) and verdict.is_drawn_from(@reports_of(group))
+}
+
+spec fn Network.has_all_of(self, group: Group) -> Bool {
+  every panel in group.members { panel < @panels.size }
+}
+
+spec fn Network.reports_of(self, group: Group) -> [Report] {
+  require @has_all_of(group)
+
+  group.members.map(from => Report { from, memory: @panels[from].memory })
+}
