@@ -1,0 +1,116 @@
+// Reads the lines of a script of outages, repairs and changes.
+import ./group { Group, PanelId }
+import ./timetable { Celsius, MinuteOfDay, Setting }
+
+// The panels' names, highest rank first.
+pub type Roster { pub readonly names: List<Text>, ids: Map<Text, PanelId> }
+
+pub type Instruction =
+  | off(Group)
+  | on(Group)
+  | split(List<Group>)
+  | join
+  | change(leader: PanelId, Setting)
+  | status
+
+pub type Mistake =
+  | not_utf8
+  | usage(Text)
+  | panels_not_first
+  | panels_again
+  | bad_name(Text)
+  | unknown_panel(Text)
+  | named_twice(Text)
+  | unknown_instruction(Text)
+  | bad_time(Text)
+  | bad_temperature(Text)
+
+pub fn Mistake.message(self) -> Text {
+  match self {
+    :not_utf8 => "the line isn't UTF-8"
+    :usage(form) => "expected `{form}`"
+    :panels_not_first => "a script begins with `panels NAME...`"
+    :panels_again => "the panels have been named already"
+    :bad_name(name) =>
+      "`{name}` can't be a name, since it has a comma, a bar or a control character"
+    :unknown_panel(name) => "there's no panel called `{name}`"
+    :named_twice(name) => "`{name}` is named twice"
+    :unknown_instruction(word) => "`{word}` isn't an instruction (see --help)"
+    :bad_time(word) => "`{word}` isn't a time from 00:00 to 23:59"
+    :bad_temperature(word) => "`{word}` isn't a temperature such as 21 or 18.5"
+  }
+}
+
+// The words before any comment. A bar is a word, with or without spaces around it.
+pub fn words_of(line: [u8]) -> List<Text> {
+  text = line.utf8() else fail Mistake.not_utf8
+  (instruction, _) = text.cut('#')
+  instruction.replace("|", " | ").words().map(word => copy word)
+}
+
+// Reads a script's first instruction.
+pub fn Roster.parse(words: [Text]) -> Roster {
+  ["panels", ..] = words else fail Mistake.panels_not_first
+  names = words[1..]
+  if names.is_empty() { fail Mistake.usage("panels NAME...") }
+  var ids = Map<Text, PanelId>()
+  for id, name in names {
+    if name.chars.any(c => c is ',' | '|' or c.is_unsafe_to_print()) { fail Mistake.bad_name(name) }
+    if ids.put(name, id) is not none { fail Mistake.named_twice(name) }
+  }
+
+  Roster { names, ids }
+}
+
+pub fn Instruction.parse(words: [Text], roster: Roster) -> Instruction {
+  require not words.is_empty()
+
+  operands = words[1..]
+  match words[0] {
+    "off" => :off(roster.group_of(operands) else fail Mistake.usage("off PANEL..."))
+    "on" => :on(roster.group_of(operands) else fail Mistake.usage("on PANEL..."))
+    "split" => :split(parse_parts(operands, roster))
+    "change" => parse_change(operands, roster)
+    "join" if operands.is_empty() => :join
+    "status" if operands.is_empty() => :status
+    "join" | "status" => fail Mistake.usage(words[0])
+    "panels" => fail Mistake.panels_again
+    else => fail Mistake.unknown_instruction(words[0])
+  }
+}
+
+fn Roster.id_of(self, name: Str) -> PanelId { @ids.get(name) else fail Mistake.unknown_panel(name) }
+
+// Returns none if there are no names.
+fn Roster.group_of(self, names: [Text]) -> Group? {
+  if names.is_empty() { return none }
+  Group.of(names.map(name => @id_of(name)))
+}
+
+fn parse_parts(operands: [Text], roster: Roster) -> List<Group> {
+  var seen = Set<Text>(), parts = List<Group>()
+  for names in operands.split_where(word => word == "|") {
+    parts.push(roster.group_of(names) else fail Mistake.usage("split PANEL... [| PANEL...]..."))
+    for name in names {
+      if not seen.add(name) { fail Mistake.named_twice(name) }
+    }
+  }
+
+  parts
+}
+
+fn parse_change(operands: [Text], roster: Roster) -> Instruction {
+  [name, time, degrees] = operands else fail Mistake.usage("change PANEL HH:MM DEGREES")
+  leader = roster.id_of(name)
+  from = parse_time(time) else fail Mistake.bad_time(time)
+  temperature = Celsius.read(degrees) else fail Mistake.bad_temperature(degrees)
+  :change(leader, Setting { from, temperature })
+}
+
+fn parse_time(word: Str) -> MinuteOfDay? {
+  (hours, some(minutes)) = word.cut(':') else return none
+  if hours.size > 2 or minutes.size != 2 { return none }
+  (hour, minute) = (try hours.parse_digits(10), try minutes.parse_digits(10))
+  if hour >= 24 or minute >= 60 { return none }
+  Int(hour) * 60 + Int(minute)
+}

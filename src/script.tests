@@ -1,0 +1,44 @@
+fn parse(line: Str) -> Instruction {
+  Instruction.parse(words_of(line), Roster.parse(words_of("panels A B Č")))
+}
+
+fn complaint(line: Str) -> Text {
+  _ = parse(line) catch mistake { return mistake.message() }
+  "accepted"
+}
+
+test parse {
+  "off Č A  # a comment" => :off(Group.of([0, 2]))
+  "\ton B"               => :on(Group.of([1]))
+  "split A|B Č"          => :split([Group.of([0]), Group.of([1, 2])])
+  "join"                 => :join
+  "change B 6:30 18.5"   => :change(1, Setting { from: 390, temperature: 18.5 })
+  "change A 23:59 -2"    => :change(0, Setting { from: 1439, temperature: -2.0 })
+}
+
+test complaint {
+  "off"                  => "expected `off PANEL...`"
+  "on D"                 => "there's no panel called `D`"
+  "split"                => "expected `split PANEL... [| PANEL...]...`"
+  "split A |"            => "expected `split PANEL... [| PANEL...]...`"
+  "split A B | B"        => "`B` is named twice"
+  "join A"               => "expected `join`"
+  "panels D"             => "the panels have been named already"
+  "heat"                 => "`heat` isn't an instruction (see --help)"
+  "change A 06:00 18.25" => "`18.25` isn't a temperature such as 21 or 18.5"
+}
+
+test "a time is hours and minutes of one day" {
+  time = each("24:00", "06:60", "6", "6:0", ":30", "-1:00", "006:00", "06:00:00")
+  expect parse("change A {time} 20") fails :bad_time(_)
+}
+
+test "the panels come first, and have distinct, printable names" {
+  expect Roster.parse(words_of("off A")) fails :panels_not_first
+  expect Roster.parse(words_of("panels")) fails :usage(_)
+  expect Roster.parse(words_of("panels A B A")) fails :named_twice("A")
+  expect Roster.parse(words_of(each("panels A, B", "panels A|B", "panels \u{1b}"))) fails :bad_name(
+    _
+  )
+  expect words_of([0xff]) fails :not_utf8
+}
