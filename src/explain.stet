@@ -1,0 +1,72 @@
+// Puts verdicts and timetables into words.
+import ./group { Group, PanelId, Share }
+import ./memory { Session, installation }
+import ./script { Roster }
+import ./timetable { Timetable }
+import ./verdict { Verdict }
+
+// Whether the group may make changes, and then each reason, indented.
+pub fn verdict_lines(roster: Roster, verdict: Verdict) -> List<Text> {
+  group = verdict.group
+  may = if verdict.allows_change() { "may" } else { "may not" }
+  var lines: List<Text> = ["{names(roster, group.members)} {may} make changes."]
+
+  committed = verdict.committed
+  how = if committed.round == installation { "installed on" } else { "decided by" }
+  deciders = names(roster, committed.group.members)
+  lines.push("  Timetable {committed.timetable.version} was {how} {deciders}.")
+  lines.push("    {share_sentence(roster, group, committed.group)}")
+
+  for attempt in verdict.unresolved {
+    members = names(roster, attempt.group.members)
+    lines.push("  {attempt_name(roster, attempt)}, among {members}, may have succeeded.")
+    lines.push("    {share_sentence(roster, group, attempt.group)}")
+  }
+
+  for failure in verdict.failed {
+    witness = roster.names[failure.witness]
+    lines.push(
+      "  {attempt_name(roster, failure.attempt)} failed, since {witness} never recorded it."
+    )
+  }
+
+  fixed_majority = roster.names.size / 2 + 1
+  if verdict.allows_change() and group.members.size < fixed_majority {
+    lines.push("  A fixed majority would have needed {fixed_majority} of all {roster.names.size}.")
+  }
+
+  lines
+}
+
+fn share_sentence(roster: Roster, group: Group, earlier: Group) -> Text {
+  top = roster.names[earlier.top_ranked() else panic("a session has members")]
+  count = "This group has {group.votes_from(earlier)} of {earlier.members.size}"
+  match group.share_of(earlier) {
+    :majority => "{count}, a majority."
+    :half_with_top => "{count}, exactly half, with the top-ranked {top}."
+    :half_without_top => "{count}, exactly half, but lacks the top-ranked {top}."
+    :minority => "{count}, which is too few."
+  }
+}
+
+pub fn attempt_name(roster: Roster, attempt: Session) -> Text {
+  "{roster.names[attempt.round.leader]}'s attempt at timetable {attempt.timetable.version}"
+}
+
+// As in "timetable 2: 06:00 21°C, 22:30 16.5°C".
+pub fn timetable_text(timetable: Timetable) -> Text {
+  settings = timetable.settings.map(setting => {
+    (hour, minute) = (setting.from / 60, setting.from % 60)
+    degrees = setting.temperature.text().without_trailing_zeros()
+    "{hour.zero_pad(2)}:{minute.zero_pad(2)} {degrees}°C"
+  })
+
+  "timetable {timetable.version}: {if settings.is_empty() { "no heating" } else { settings.join(", ") }}"
+}
+
+// As in "Alder, Birch and Cedar".
+pub fn names(roster: Roster, panels: [PanelId]) -> Text {
+  last = roster.names[panels.last() else panic("there's someone to name")]
+  others = panels[..panels.size - 1].map(panel => roster.names[panel])
+  if others.is_empty() { last } else { "{others.join(", ")} and {last}" }
+}
