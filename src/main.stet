@@ -15,6 +15,8 @@ import ./simulation { Simulation }
 //   split PANEL... | PANEL...     cut the links between these parts and the rest
 //   join                          repair every link
 //   change PANEL HH:MM DEGREES    enter a change to the timetable at a panel
+//     [until attempt|commit]      pause it with those messages still on their way
+//   resume                        deliver the paused messages where they can still arrive
 //   status                        show what each panel remembers
 data Options {
   script: cli.FileOrDash?,  // the script to play, or else standard input

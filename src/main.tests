@@ -3,6 +3,8 @@ import server/scenarios { CommandResult, run_command }
 
 const shutdown: [u8] = embed "../examples/shutdown.txt"
 const shutdown_story: [u8] = embed "../examples/shutdown.out"
+const interrupted: [u8] = embed "../examples/interrupted.txt"
+const interrupted_story: [u8] = embed "../examples/interrupted.out"
 
 fn with_tool(scene: fn()) { scenarios.run(main, autostart: false, files: [], scene) }
 
@@ -23,6 +25,49 @@ fn last_answer(script: Str) -> List<Text> {
 }
 
 test "the shutdown example" with scenarios { expect_story(shutdown, shutdown_story) }
+
+test "the example of an interrupted change" with scenarios {
+  expect_story(interrupted, interrupted_story)
+}
+
+test "an attempt that a member missed holds nobody back once that member is heard" with scenarios {
+  script = "panels A B C D E; off E; change A 06:00 21 until attempt; off C D; resume"
+  with_tool(() => {
+    expect last_answer(script)[..3] == [
+      "A and B recorded A's attempt at timetable 1.",
+      "C and D missed A's attempt at timetable 1.",
+      "A gave up on timetable 1, with no word from C and D.",
+    ]
+
+    expect last_answer("{script}; on C E; off A; change E 22:00 16")[3..] == [
+      "  A's attempt at timetable 1 failed, since C never recorded it.",
+      "B, C and E recorded E's attempt at timetable 1.",
+      "B, C and E committed timetable 1: 22:00 16°C.",
+    ]
+  })
+}
+
+test "an attempt or a commit that arrives after a later change does no harm" with scenarios {
+  with_tool(() => {
+    expect last_answer(
+      "panels A B; change A 06:00 21 until attempt; change B 22:00 16; resume"
+    )[..2]
+      == [
+        "A and B declined A's attempt at timetable 1, having answered a later request.",
+        "A gave up on timetable 1, with no word from A and B.",
+      ]
+
+    expect last_answer("panels A B; change A 06:00 21 until commit; change B 22:00 16; resume")[0]
+      == "A and B ignored the commit of timetable 1, having a later one."
+  })
+}
+
+test "a refused change leaves nothing to resume" with scenarios {
+  with_tool(() => {
+    expect last_answer("panels A B; off A; change B 06:00 21 until attempt; resume")
+      == ["Nothing is paused."]
+  })
+}
 
 test "of two exact halves, only the one with the top-ranked panel may go on" with scenarios {
   with_tool(() => {

@@ -29,6 +29,7 @@ pub type Notice =
   | declined(Session)
   | gave_up(Session, silent: List<PanelId>)
   | committed(Session)
+  | already_past(Session)
 
 pub data Reaction { message: Message? = none, notice: Notice? = none }
 
@@ -177,7 +178,7 @@ fn Panel.count_record(edit self, round: Round, from: PanelId) -> Reaction {
 }
 
 fn Panel.commit(edit self, session: Session) -> Reaction {
-  if session.round <= @memory.committed.round { return Reaction {} }
+  if session.round <= @memory.committed.round { return Reaction { notice: :already_past(session) } }
   if session.round > @promised { @promised = session.round }
   @memory.commit(session)
   Reaction { notice: :committed(session) }

@@ -5,12 +5,16 @@ import ./timetable { Celsius, MinuteOfDay, Setting }
 // The panels' names, highest rank first.
 pub type Roster { pub readonly names: List<Text>, ids: Map<Text, PanelId> }
 
+// A change can be paused just as its leader has sent out the messages of this stage.
+pub type Stage = attempt | commit
+
 pub type Instruction =
   | off(Group)
   | on(Group)
   | split(List<Group>)
   | join
-  | change(leader: PanelId, Setting)
+  | change(leader: PanelId, Setting, until: Stage?)
+  | resume
   | status
 
 pub type Mistake =
@@ -72,8 +76,9 @@ pub fn Instruction.parse(words: [Text], roster: Roster) -> Instruction {
     "split" => :split(parse_parts(operands, roster))
     "change" => parse_change(operands, roster)
     "join" if operands.is_empty() => :join
+    "resume" if operands.is_empty() => :resume
     "status" if operands.is_empty() => :status
-    "join" | "status" => fail Mistake.usage(words[0])
+    "join" | "resume" | "status" => fail Mistake.usage(words[0])
     "panels" => fail Mistake.panels_again
     else => fail Mistake.unknown_instruction(words[0])
   }
@@ -100,11 +105,18 @@ fn parse_parts(operands: [Text], roster: Roster) -> List<Group> {
 }
 
 fn parse_change(operands: [Text], roster: Roster) -> Instruction {
-  [name, time, degrees] = operands else fail Mistake.usage("change PANEL HH:MM DEGREES")
+  usage = Mistake.usage("change PANEL HH:MM DEGREES [until attempt|commit]")
+  [name, time, degrees, ..] = operands else fail usage
+  until: Stage? = match operands[3..] {
+    [] => none
+    ["until", stage] => Stage.from_name(stage) else fail usage
+    else => fail usage
+  }
+
   leader = roster.id_of(name)
   from = parse_time(time) else fail Mistake.bad_time(time)
   temperature = Celsius.read(degrees) else fail Mistake.bad_temperature(degrees)
-  :change(leader, Setting { from, temperature })
+  :change(leader, Setting { from, temperature }, until)
 }
 
 fn parse_time(word: Str) -> MinuteOfDay? {

@@ -8,12 +8,14 @@ fn complaint(line: Str) -> Text {
 }
 
 test parse {
-  "off Č A  # a comment" => :off(Group.of([0, 2]))
-  "\ton B"               => :on(Group.of([1]))
-  "split A|B Č"          => :split([Group.of([0]), Group.of([1, 2])])
-  "join"                 => :join
-  "change B 6:30 18.5"   => :change(1, Setting { from: 390, temperature: 18.5 })
-  "change A 23:59 -2"    => :change(0, Setting { from: 1439, temperature: -2.0 })
+  "off Č A  # a comment"          => :off(Group.of([0, 2]))
+  "\ton B"                        => :on(Group.of([1]))
+  "split A|B Č"                   => :split([Group.of([0]), Group.of([1, 2])])
+  "join"                          => :join
+  "change B 6:30 18.5"            => :change(1, Setting { from: 390, temperature: 18.5 }, none)
+  "change A 23:59 -2"             => :change(0, Setting { from: 1439, temperature: -2.0 }, none)
+  "change A 00:00 5 until commit" => :change(0, Setting { from: 0, temperature: 5.0 }, :commit)
+  "resume"                        => :resume
 }
 
 test complaint {
@@ -26,6 +28,11 @@ test complaint {
   "panels D"             => "the panels have been named already"
   "heat"                 => "`heat` isn't an instruction (see --help)"
   "change A 06:00 18.25" => "`18.25` isn't a temperature such as 21 or 18.5"
+}
+
+test "a change pauses only at a stage" {
+  ending = each("until", "until dawn", "before commit", "until commit now")
+  expect parse("change A 06:00 20 {ending}") fails :usage(_)
 }
 
 test "a time is hours and minutes of one day" {

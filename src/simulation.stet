@@ -2,11 +2,17 @@
 import ./explain { attempt_name, timetable_text, verdict_lines }
 import ./group { PanelId }
 import ./network { Network }
-import ./script { Instruction, Roster }
+import ./panel { Message }
+import ./script { Instruction, Roster, Stage }
 import ./story { Story }
 import ./timetable { Setting }
 
-pub type Simulation { pub readonly roster: Roster, network: Network }
+pub type Simulation {
+  pub readonly roster: Roster,
+  network: Network,
+  // This many of the oldest messages are paused. Between instructions, no others are in flight.
+  paused: Size = 0,
+}
 
 pub fn Simulation.new(take roster: Roster) -> Simulation {
   Simulation { network: Network.new(roster.names.size), roster }
@@ -14,7 +20,8 @@ pub fn Simulation.new(take roster: Roster) -> Simulation {
 
 pub fn Simulation.run(edit self, instruction: Instruction) -> List<Text> {
   match instruction {
-    :change(leader, setting) => return @change(leader, setting)
+    :change(leader, setting, until) => return @change(leader, setting, until)
+    :resume => return @resume()
     :status => return @explain_panels() + @explain_groups()
     :off(group) => for panel in group.members { @network.switch_off(panel) }
     :on(group) => for panel in group.members { @network.switch_on(panel) }
@@ -45,24 +52,53 @@ fn Simulation.explain_panels(self) -> List<Text> {
   lines
 }
 
-fn Simulation.change(edit self, leader: PanelId, setting: Setting) -> List<Text> {
+fn Simulation.change(edit self, leader: PanelId, setting: Setting, until: Stage?) -> List<Text> {
   if not @network.wiring.has_power(leader) {
     return ["{@roster.names[leader]} has no power, so the change can't be entered there."]
   }
 
   var story = Story.new()
   @network.request(leader, setting)
-  @deliver_all(edit story)
+  @deliver_until(none, edit story)
   @time_out(leader, edit story)
-  @deliver_all(edit story)
-  story.lines(@roster)
+  @deliver_until(until, edit story)
+  var lines = story.lines(@roster)
+  if until is some(stage) and @network.in_flight.size > @paused {
+    @paused = @network.in_flight.size
+    lines.push("{@roster.names[leader]} sent the {stage.name}, which is paused on its way.")
+  }
+
+  lines
 }
 
-fn Simulation.deliver_all(edit self, edit story: Story) {
-  while not @network.in_flight.is_empty() {
-    recipient = @network.in_flight[0].to
-    if @network.deliver(0) is some(notice) { story.add(recipient, notice) }
-    @network.discard(0)
+fn Simulation.resume(edit self) -> List<Text> {
+  if @paused == 0 { return ["Nothing is paused."] }
+  var story = Story.new()
+  @paused = 0
+  @deliver_until(none, edit story)
+  for leader in 0..@network.panels.size { @time_out(leader, edit story) }
+  story.lines(@roster) + @explain_groups()
+}
+
+// Delivers the messages that aren't paused, in order, and stops before any of the given stage.
+fn Simulation.deliver_until(edit self, until: Stage?, edit story: Story) {
+  while @network.in_flight.get(@paused) is some(envelope) {
+    if until is some(stage) and stage_of(envelope.message) == stage { return }
+    recipient = envelope.to
+    if not @network.wiring.carries(envelope.from, recipient) {
+      story.add_loss(recipient, envelope.message)
+    }
+
+    if @network.deliver(@paused) is some(notice) { story.add(recipient, notice) }
+    @network.discard(@paused)
+  }
+}
+
+fn stage_of(message: Message) -> Stage? {
+  match message {
+    :attempt(_) => :attempt
+    :commit(_) => :commit
+    :ask(_) | :report(_, _) | :outdated(_, _) | :recorded(_) => none
   }
 }
 

@@ -1,53 +1,83 @@
 // Tells what happened during a change, with one line for all the panels that did the same thing.
 import ./explain { attempt_name, names, timetable_text, verdict_lines }
 import ./group { Group, PanelId }
-import ./memory { Round }
-import ./panel { Notice }
+import ./memory { Round, Session }
+import ./panel { Message, Notice }
 import ./script { Roster }
 import ./verdict { Verdict }
 
-type Deed = unanswered | judged | recorded | declined | gave_up | committed
+type Happening = noticed(Notice) | missed_attempt(Session) | missed_commit(Session)
 
-type Entry { notice: Notice, panels: List<PanelId> }
+type Deed =
+  | unanswered
+  | judged
+  | recorded
+  | declined
+  | gave_up
+  | committed
+  | already_past
+  | missed_attempt
+  | missed_commit
+
+type Entry { happening: Happening, panels: List<PanelId> }
 
 pub type Story { entries: Map<(Deed, Round?), Entry> }
 
 pub fn Story.new() -> Story { Story { entries: Map() } }
 
-pub fn Story.add(edit self, panel: PanelId, notice: Notice) {
-  @entries.get_or_insert_by(topic(notice), () => Entry { notice, panels: [] }).panels.push(panel)
+pub fn Story.add(edit self, panel: PanelId, notice: Notice) { @note(panel, :noticed(notice)) }
+
+// Other losses show in who is in the group, or in whom the leader waited for.
+pub fn Story.add_loss(edit self, recipient: PanelId, message: Message) {
+  match message {
+    :attempt(session) => @note(recipient, :missed_attempt(session))
+    :commit(session) => @note(recipient, :missed_commit(session))
+    :ask(_) | :report(_, _) | :outdated(_, _) | :recorded(_) => {}
+  }
 }
 
 pub fn Story.lines(self, roster: Roster) -> List<Text> {
   @entries.values().flat_map(entry => entry.lines(roster))
 }
 
-// Notices on one topic share a line. A story has only one leader that's gathering reports.
-fn topic(notice: Notice) -> (Deed, Round?) {
-  match notice {
-    :unanswered => (:unanswered, none)
-    :judged(_) => (:judged, none)
-    :recorded(attempt) => (:recorded, attempt.round)
-    :declined(attempt) => (:declined, attempt.round)
-    :gave_up(attempt, _) => (:gave_up, attempt.round)
-    :committed(session) => (:committed, session.round)
+fn Story.note(edit self, panel: PanelId, happening: Happening) {
+  edit entry = @entries.get_or_insert_by(topic(happening), () => Entry { happening, panels: [] })
+  entry.panels.push(panel)
+}
+
+// Happenings on one topic share a line. A story has only one leader that's gathering reports.
+fn topic(happening: Happening) -> (Deed, Round?) {
+  match happening {
+    :noticed(:unanswered) => (:unanswered, none)
+    :noticed(:judged(_)) => (:judged, none)
+    :noticed(:recorded(attempt)) => (:recorded, attempt.round)
+    :noticed(:declined(attempt)) => (:declined, attempt.round)
+    :noticed(:gave_up(attempt, _)) => (:gave_up, attempt.round)
+    :noticed(:committed(session)) => (:committed, session.round)
+    :noticed(:already_past(session)) => (:already_past, session.round)
+    :missed_attempt(attempt) => (:missed_attempt, attempt.round)
+    :missed_commit(session) => (:missed_commit, session.round)
   }
 }
 
 fn Entry.lines(self, roster: Roster) -> List<Text> {
-  who = names(roster, Group.of(@panels).members)
-  match @notice {
-    :unanswered => ["{who} heard from nobody."]
-    :judged(verdict) => verdict_lines(roster, verdict) + consequence(roster, verdict)
-    :recorded(attempt) => ["{who} recorded {attempt_name(roster, attempt)}."]
-    :declined(attempt) => [
-      "{who} declined {attempt_name(roster, attempt)}, having answered a later request.",
-    ]
-    :gave_up(attempt, silent) => [
-      "{who} gave up on timetable {attempt.timetable.version}, with no word from {names(roster, silent)}.",
-    ]
-    :committed(session) => ["{who} committed {timetable_text(session.timetable)}."]
+  deed = match @happening {
+    :noticed(:judged(verdict)) =>
+      return verdict_lines(roster, verdict) + consequence(roster, verdict)
+    :noticed(:unanswered) => "heard from nobody"
+    :noticed(:recorded(attempt)) => "recorded {attempt_name(roster, attempt)}"
+    :noticed(:declined(attempt)) =>
+      "declined {attempt_name(roster, attempt)}, having answered a later request"
+    :noticed(:gave_up(attempt, silent)) =>
+      "gave up on timetable {attempt.timetable.version}, with no word from {names(roster, silent)}"
+    :noticed(:committed(session)) => "committed {timetable_text(session.timetable)}"
+    :noticed(:already_past(session)) =>
+      "ignored the commit of timetable {session.timetable.version}, having a later one"
+    :missed_attempt(attempt) => "missed {attempt_name(roster, attempt)}"
+    :missed_commit(session) => "missed the commit of timetable {session.timetable.version}"
   }
+
+  ["{names(roster, Group.of(@panels).members)} {deed}."]
 }
 
 fn consequence(roster: Roster, verdict: Verdict) -> List<Text> {
