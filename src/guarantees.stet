@@ -49,8 +49,6 @@ pub proof fn nothing_is_undone(earlier: Network, later: Network, panel: PanelId)
   spec now = later.panels[panel].memory.committed
   claim now.timetable.builds_on(was.timetable)
 
-  prove earlier.ledger.is_decided(was) and later.ledger.is_decided(now)
-  prove later.ledger.is_decided(was)
   if was.round < now.round { builds_on_decided(later.ledger, was, now) }
 }
 

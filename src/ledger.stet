@@ -105,20 +105,16 @@ pub proof fn hears_of(ledger: Ledger, verdict: Verdict, reports: [Report], sessi
   decreases (session.round.number, session.round.leader)
   claim session == verdict.committed or verdict.unresolved.has(session)
 
-  prove ledger.is_decided(verdict.committed)
-
   if session.round == verdict.committed.round { return }
 
   theirs = ledger.proposals[session.round]
   prove ledger.justifies(theirs)
-  prove ledger.is_decided(theirs.verdict.committed)
   common = if theirs.verdict.committed.round > verdict.committed.round {
     theirs.verdict.committed
   } else {
     verdict.committed
   }
 
-  prove common.round < session.round
   hears_of(ledger, verdict, reports, common)
   hears_of(ledger, theirs.verdict, theirs.reports, common)
   successors_overlap(verdict.group, session.group, common.group)
@@ -132,11 +128,11 @@ proof fn shared_panel_tells(ledger: Ledger, verdict: Verdict, reports: [Report],
   claim verdict.unresolved.has(session)
 
   prove every report in reports { ledger.is_disclosed(report, session.round) }
-  prove every report in reports { not report.disproves(session) }
-  prove any report in reports { report.memory.covers(session.round) }
+
+  // The shared panel still remembers the session, and no member can disprove it.
   prove is_remembered(session, reports)
+  prove every report in reports { not report.disproves(session) }
   prove is_listed(session.round, verdict.unresolved, verdict.failed)
-  prove every failure in verdict.failed { failure.attempt.round != session.round }
 }
 
 // Every attempt builds on every session that was decided in an earlier round.

@@ -92,8 +92,6 @@ proof fn stays_backed(earlier: Ledger, later: Ledger, memory: Memory) {
 proof fn stays_honest(earlier: Ledger, later: Ledger, report: Report, round: Round) {
   require later.extends(earlier), earlier.is_honest(report, round)
   claim later.is_honest(report, round)
-
-  stays_backed(earlier, later, report.memory)
 }
 
 pub proof fn stays_true(earlier: Ledger, later: Ledger, from: PanelId, message: Message) {
@@ -143,14 +141,9 @@ pub proof fn step_describes_panel(ledger: Ledger, step: Step) {
 
   later = ledger.after(step)
   step_extends(ledger, step)
-  prove ledger.backs(step.after.memory)
   stays_backed(ledger, later, step.after.memory)
   if step.after.task is :gathering(gathering) {
-    prove not ledger.proposals.has(gathering.round)
     prove every report in gathering.reports { ledger.accepts(report, gathering.round) }
-    prove every report in gathering.reports { later.accepts(report, gathering.round) } by {
-      stays_honest(ledger, later, report, gathering.round)
-    }
   }
 }
 
@@ -159,8 +152,6 @@ pub proof fn step_describes_others(ledger: Ledger, step: Step, other: Panel) {
   claim ledger.after(step).describes(other)
 
   later = ledger.after(step)
-  step_extends(ledger, step)
-  stays_backed(ledger, later, other.memory)
   if other.task is :gathering(gathering) {
     prove every report in gathering.reports { later.accepts(report, gathering.round) } by {
       stays_honest(ledger, later, report, gathering.round)
@@ -172,6 +163,5 @@ pub proof fn step_sends_truth(ledger: Ledger, step: Step, message: Message) {
   require ledger.permits(step), step.reaction.message == message
   claim ledger.after(step).vouches_for(step.after.id, message)
 
-  step_extends(ledger, step)
   step_describes_panel(ledger, step)
 }

@@ -85,7 +85,6 @@ fn Network.step(edit self, id: PanelId, event: Event) -> Notice? {
   spec step = Step { before, event, after: @panels[id], reaction }
   @ledger = proof_only(ledger.after(step))
   proof {
-    prove ledger.permits(step)
     step_extends(ledger, step)
     step_keeps_valid(ledger, step)
     step_describes_panel(ledger, step)
@@ -101,10 +100,6 @@ fn Network.step(edit self, id: PanelId, event: Event) -> Notice? {
   if reaction.message is some(message) {
     proof step_sends_truth(ledger, step, message)
     for to in message.recipients(@everyone) {
-      invariant every envelope in @in_flight {
-        @ledger.vouches_for(envelope.from, envelope.message)
-      }
-
       @in_flight.push_back(Envelope { from: id, to, message })
     }
   }
