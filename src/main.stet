@@ -15,9 +15,11 @@ import ./simulation { Simulation }
 //   split PANEL... | PANEL...     cut the links between these parts and the rest
 //   join                          repair every link
 //   change PANEL HH:MM DEGREES    enter a change to the timetable at a panel
-//     [until attempt|commit]      pause it with those messages still on their way
+//   change ... until attempt      pause it with its attempt still on the way
+//   change ... until commit       pause it with its commit still on the way
 //   resume                        deliver the paused messages where they can still arrive
 //   status                        show what each panel remembers
+//
 data Options {
   script: cli.FileOrDash?,  // the script to play, or else standard input
 }
