@@ -23,3 +23,20 @@
 6. A group that meets rules 3 and 4 gets its change, if it stays connected and no other change
    competes. So the buildings can go dark one by one, down to the top-ranked panel, and heating
    changes are still accepted.
+
+## Other rules that a user would notice
+
+- The panels start powered and connected, with an empty timetable 0 that counts as decided by all.
+- A change replaces the setting for its time of day. It counts as a change even if the temperature is
+  the same, so repeating one is a way to shrink or regrow the deciding group.
+- A temperature is in Celsius, with at most one decimal place, and has no range of its own.
+- Names are case-sensitive, and can't have a space, a comma, a bar, a # or a control character.
+- A `split` replaces the one before it. Links stay cut while a panel is off.
+- A paused message can still arrive after its sender has lost power. A leader sends its attempt and
+  its commit to itself too, so those are paused and can be missed like the others.
+- A leader that loses power, or is given another change, abandons the one that it was leading.
+- A panel that has answered a later request declines a paused attempt, even if that request was
+  refused.
+- A panel forgets an attempt only when it commits that change or a later one. So an attempt that one
+  group could show to have failed may still bind another group that can't.
+- A mistake in the script ends the run. The lines before it have been played.
