@@ -1,122 +1,133 @@
-// Compares the simulation with a plain model of the spec, which has no messages or rounds.
+// Compares every line that the simulation prints with the plain model in model.tests.
 import random
+import ./model { Command, Model, Pause, panel_names }
 import ./script { words_of }
-
-const panel_names: List<Text> = ["A", "B", "C", "D", "E", "F"]
-
-// `number` is its place among all attempts, and `hours` has the hour that each change set.
-data Decision { number: Int, members: List<Int>, hours: List<Int> }
-
-data Building { is_on: Bool, side: Int, last: Decision, attempts: List<Decision> }
-
-data Model { buildings: List<Building>, attempt_count: Int = 0 }
-
-fn Model.new(count: Int) -> Model {
-  first = Decision { number: 0, members: List.filled_by(count, id => id), hours: [] }
-  Model {
-    buildings: List.filled(count, Building { is_on: true, side: 0, last: first, attempts: [] }),
-  }
-}
-
-fn Model.group_of(self, id: Int) -> List<Int> {
-  List.filled_by(@buildings.size, other => other).filter(other => {
-    @buildings[other].is_on and @buildings[other].side == @buildings[id].side
-  })
-}
-
-// The last change that the group knows of, and then the unresolved attempts that it remembers.
-fn Model.obligations(self, group: [Int]) -> List<Decision> {
-  last = group.map(id => @buildings[id].last).max_by(each => each.number) else panic("no members")
-  unresolved = group.flat_map(id => @buildings[id].attempts).filter(attempt => {
-    attempt.number > last.number
-      and group.all(id => not attempt.members.has(id) or @buildings[id].attempts.has(attempt))
-  })
-
-  [last] + unresolved
-}
-
-fn Model.may_change(self, group: [Int]) -> Bool {
-  @obligations(group).all(earlier => {
-    twice = 2 * group.count(id => earlier.members.has(id))
-    twice > earlier.members.size
-      or (twice == earlier.members.size and group.has(earlier.members[0]))
-  })
-}
-
-// The panels in `missing` lose power just before the messages of the stage reach them.
-fn Model.change(edit self, leader: Int, hour: Int, stage: Str, missing: [Int]) {
-  group = @group_of(leader)
-  if not @buildings[leader].is_on or not @may_change(group) { return }
-  newest = @obligations(group).max_by(each => each.number) else panic("there's a last change")
-  @attempt_count += 1
-  decision = Decision { number: @attempt_count, members: group, hours: newest.hours + [hour] }
-  is_decided = stage == "commit" or not group.any(id => missing.has(id))
-  for id in group {
-    edit building = @buildings[id]
-    if stage == "commit" or not missing.has(id) { building.attempts.push(decision) }
-    if is_decided and not missing.has(id) { (building.last, building.attempts) = (decision, []) }
-  }
-}
-
-// The unindented lines of `status`.
-fn Model.status(self) -> List<Text> {
-  var panels = List<Text>(), groups = List<Text>()
-  for id, building in @buildings {
-    hours = Set.of(building.last.hours).keys().sorted().map(hour => "{hour.zero_pad(2)}:00 20°C")
-    settings = if hours.is_empty() { "no heating" } else { hours.join(", ") }
-    power = if building.is_on { "on" } else { "off" }
-    panels.push(
-      "{panel_names[id]} is {power}, with timetable {building.last.hours.size}: {settings}."
-    )
-
-    group = @group_of(id)
-    if group.first() != id { continue }
-    listed = group.map(member => panel_names[member]).join(", ")
-    (others, last) = listed.cut_last(',')
-    who = if last is some(name) { "{others} and{name}" } else { listed }
-    groups.push("{who} {if @may_change(group) { "may" } else { "may not" }} make changes.")
-  }
-
-  if groups.is_empty() { groups.push("No panel has power.") }
-  panels + groups
-}
-
-fn Simulation.say(edit self, line: Str) -> List<Text> {
-  @run(Instruction.parse(words_of(line), @roster))
-}
 
 fn spelled(panels: [Int]) -> Text { panels.map(id => panel_names[id]).join(" ") }
 
-test "the simulation agrees with a plain model" (seed: u64) {
-  var rng = random.new(seed)
-  count = rng.between(1, 6)
-  everyone = List.filled_by(count, id => id)
-  var simulation = Simulation.new(Roster.parse(["panels"] + panel_names[..count]))
-  var model = Model.new(count)
-  for _ in 0..40 {
-    chosen = everyone.filter(_ => rng.chance(0.3))
-    match rng.below(5) {
-      0 => {
-        _ = simulation.say(if chosen.is_empty() { "join" } else { "split {spelled(chosen)}" })
-        for id in everyone {
-          model.buildings[id].side = if chosen.has(id) { 1 } else { 0 }
-        }
+fn line_for(command: Command) -> Text {
+  match command {
+    :off(panels) => "off {spelled(panels)}"
+    :on(panels) => "on {spelled(panels)}"
+    :split(parts) if parts.is_empty() => "join"
+    :split(parts) => "split {parts.map(part => spelled(part)).join(" | ")}"
+    :change(leader, hour, degrees, until) => {
+      ending = if until is some(pause) { " until {pause.name}" } else { "" }
+      "change {panel_names[leader]} {hour}:00 {degrees}{ending}"
+    }
+    :resume => "resume"
+    :status => "status"
+  }
+}
+
+// Plays the script on both, with a `status` after each line, and returns what the lines printed.
+fn compare(panel_count: Int, script: [Command]) -> List<Text> {
+  var simulation = Simulation.new(Roster.parse(["panels"] + panel_names[..panel_count]))
+  var model = Model.new(panel_count), printed = List<Text>()
+  expect simulation.explain_groups() == model.describe_groups()
+  for command in script {
+    answer = simulation.run(Instruction.parse(words_of(line_for(command)), simulation.roster))
+    expect answer == model.play(command)
+    expect simulation.run(:status) == model.play(:status)
+    printed += answer
+  }
+
+  printed
+}
+
+// Changes pile up between resumes, and each has its own temperature, so it can be told apart.
+fn random_script(edit rng: random.Rng, panel_count: Int) -> List<Command> {
+  everyone = List.filled_by(panel_count, id => id)
+  var script = List<Command>()
+  while script.size < 80 {
+    one = rng.below(panel_count)
+    several = everyone.filter(id => id == one or rng.chance(0.2))
+    match rng.below(16) {
+      0 | 1 => script.push(:off(several))
+      2 => script.push(:on(several))
+      3 => script += [:on(everyone), :split([])]
+      4 => script += [:off([one]), :on([one])]
+      5 | 6 => {
+        // The panels on side 0 are left unnamed.
+        sides = everyone.group_by(_ => if rng.chance(0.5) { 0 } else { rng.below(panel_count) })
+        script.push(:split(sides.filter((side, _) => side != 0).values()))
       }
-      1 => {
-        _ = simulation.say("on {spelled(everyone)}")
-        for id in everyone { model.buildings[id].is_on = true }
-      }
+      7..=9 => script.push(:resume)
       else => {
-        (leader, hour) = (rng.below(count), rng.below(24))
-        stage = if rng.chance(0.5) { "attempt" } else { "commit" }
-        _ = simulation.say("change {panel_names[leader]} {hour}:00 20 until {stage}")
-        if not chosen.is_empty() { _ = simulation.say("off {spelled(chosen)}") }
-        _ = simulation.say("resume")
-        model.change(leader, hour, stage, chosen)
-        for id in chosen { model.buildings[id].is_on = false }
+        until: Pause? = if rng.chance(0.2) { none } else { rng.choice(Pause.all) }
+        script.push(:change(one, rng.below(24), script.size, until))
+        if rng.chance(0.2) { script += [:off(several), :resume, :on(several)] }
       }
     }
-
-    expect simulation.say("status").filter(line => not line.starts_with(" ")) == model.status()
   }
+
+  script
+}
+
+test "the simulation agrees with a plain model" (seed: u64) {
+  var rng = random.new(seed)
+  panel_count = rng.between(1, 6)
+  _ = compare(panel_count, random_script(edit rng, panel_count))
+}
+
+test "the random scripts reach every kind of reason and outcome" {
+  var rng = random.new(1), printed = ""
+  for _ in 0..20 { printed += compare(6, random_script(edit rng, 6)).join("\n") }
+  kinds = [
+    "a majority.",
+    "with the top-ranked",
+    "lacks the top-ranked",
+    "too few",
+    "may have succeeded",
+    "never recorded it",
+    "A fixed majority",
+    "is refused",
+    "builds on",
+    "declined",
+    "gave up",
+    "'s attempt at timetable 3",
+    "missed the commit",
+    "ignored the commit",
+    "can't be entered",
+    "Nothing is paused",
+  ]
+
+  expect kinds.filter(kind => not printed.contains(kind)).is_empty()
+}
+
+test "a leader that loses power during a pause doesn't commit, though everyone records" {
+  printed = compare(3, [:change(0, 6, 21, :attempt), :off([0]), :on([0]), :resume])
+  expect printed.has("A, B and C recorded A's attempt at timetable 1.")
+  expect not printed.any(line => line.contains("committed") or line.contains("gave up"))
+}
+
+test "of three changes that are paused at once, the overtaken attempt is dropped" {
+  printed = compare(3, [
+    :change(0, 6, 21, :commit),
+    :change(1, 7, 22, :attempt),
+    :change(2, 8, 23, :attempt),
+    :resume,
+  ])
+
+  expect printed[printed.size - 8..printed.size - 3] == [
+    "A, B and C committed timetable 1: 06:00 21°C.",
+    "A, B and C declined B's attempt at timetable 2, having answered a later request.",
+    "A, B and C recorded C's attempt at timetable 2.",
+    "A, B and C committed timetable 2: 06:00 21°C, 08:00 23°C.",
+    "B gave up on timetable 2, with no word from A, B and C.",
+  ]
+}
+
+test "two paused attempts are each recorded by the panels that weren't asked since" {
+  script: List<Command> = [
+    :split([[3], [4]]),
+    :change(0, 6, 21, :attempt),
+    :split([[2], [4]]),
+    :change(1, 7, 22, :attempt),
+    :split([]),
+    :resume,
+  ]
+
+  expect compare(5, script).filter(line => line.contains(" recorded ") and line[0] != ' ')
+    == ["C recorded A's attempt at timetable 1.", "A, B and D recorded B's attempt at timetable 1."]
 }
