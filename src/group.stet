@@ -55,6 +55,13 @@ pub spec fn Group.satisfies(self, earlier: Group) -> Bool {
   twice_present > earlier.members.size or (twice_present == earlier.members.size and has_top)
 }
 
+pub proof fn same_members(a: Group, b: Group) {
+  require every panel: PanelId { a.has(panel) == b.has(panel) }
+  claim a == b
+
+  same_members_sorted(a.members, b.members, (x, y) => x < y)
+}
+
 // Two groups that both satisfy an earlier one have one of its panels in common.
 pub proof fn successors_overlap(a: Group, b: Group, earlier: Group) {
   require a.satisfies(earlier), b.satisfies(earlier)

@@ -84,6 +84,18 @@ proof fn tells_all(network: Network, group: Group, verdict: Verdict, up_to: Roun
   claim every panel in verdict.group.members { group.has(panel) }
 }
 
+// Every panel with power is in just one verdict's group, with just the panels that it can hear.
+pub spec fn Network.are_verdicts_on_connected_groups(self, verdicts: [Verdict]) -> Bool {
+  are_apart(verdicts.map(verdict => verdict.group))
+    and every panel: PanelId {
+      @wiring.is_on(panel) == any verdict in verdicts { verdict.group.has(panel) }
+    }
+    and every verdict in verdicts {
+      @is_verdict_on(verdict.group, verdict)
+        and every panel in verdict.group.members { @wiring.is_group_of(panel, verdict.group) }
+    }
+}
+
 pub spec fn Network.is_verdict_on(self, group: Group, verdict: Verdict) -> Bool {
   @has_all_of(group) and verdict.is_drawn_from(@reports_of(group))
 }

@@ -3,7 +3,7 @@
 part guarantees
 
 import ./conduct { Step }
-import ./group { Group, PanelId, successors_overlap }
+import ./group { Group, PanelId, same_members, successors_overlap }
 import ./ledger {
   Ledger, builds_on_decided, hears_of, step_describes_others, step_describes_panel, step_extends,
   step_keeps_valid, step_sends_truth, stays_true,
@@ -12,7 +12,7 @@ import ./memory { Memory, Round, Session }
 import ./panel { Event, Message, Notice, Panel }
 import ./timetable { Setting }
 import ./verdict { Report, Verdict }
-import ./wiring { Wiring }
+import ./wiring { Wiring, are_apart }
 
 pub data Envelope { from: PanelId, to: PanelId, message: Message }
 
@@ -23,6 +23,7 @@ pub type Network {
   pub readonly in_flight: Deque<Envelope>,  // oldest first
   ledger: ProofOnly<Ledger>,
 }
+  claim @wiring.panel_count() == @panels.size
   claim @ledger.is_valid()
   claim every id, panel in @panels { panel.id == id and @ledger.describes(panel) }
   claim every envelope in @in_flight { @ledger.vouches_for(envelope.from, envelope.message) }
@@ -69,8 +70,38 @@ pub fn Network.discard(edit self, at: Size) { @in_flight.remove(at) }
 // What a leader would conclude if it heard from just this group now.
 pub fn Network.verdict_on(self, group: Group) -> Verdict {
   claim @is_verdict_on(group, result)
+  claim result.group == group
 
-  Verdict.of(group.members.map(from => Report { from, memory: @panels[from].memory }))
+  verdict = Verdict.of(group.members.map(from => Report { from, memory: @panels[from].memory }))
+  proof same_members(verdict.group, group)
+  verdict
+}
+
+// The verdict on each group of panels that can hear each other.
+pub fn Network.verdicts(self) -> List<Verdict> {
+  claim @are_verdicts_on_connected_groups(result)
+
+  // There are never two deciding groups.
+  claim every j in 0..result.size {
+    every i in 0..j {
+      not (result[i].allows_change() and result[j].allows_change())
+    }
+  }
+
+  groups = @wiring.connected_groups()
+  verdicts = groups.map(group => @verdict_on(group))
+  prove verdicts.map(verdict => verdict.group) == groups
+  prove every j in 0..verdicts.size {
+    every i in 0..j {
+      not (verdicts[i].allows_change() and verdicts[j].allows_change())
+    }
+  } by {
+    if verdicts[i].allows_change() and verdicts[j].allows_change() {
+      one_deciding_group(self, groups[i], verdicts[i], groups[j], verdicts[j])
+    }
+  }
+
+  verdicts
 }
 
 // Every change to a panel goes through here.

@@ -33,9 +33,12 @@ pub fn Simulation.run(edit self, instruction: Instruction) -> List<Text> {
 }
 
 pub fn Simulation.explain_groups(self) -> List<Text> {
-  groups = @network.wiring.connected_groups()
-  if groups.is_empty() { return ["No panel has power."] }
-  groups.flat_map(group => verdict_lines(@roster, @network.verdict_on(group)))
+  claim @network.verdicts().is_empty()
+    or result == @network.verdicts().flat_map(verdict => verdict_lines(@roster, verdict))
+
+  verdicts = @network.verdicts()
+  if verdicts.is_empty() { return ["No panel has power."] }
+  verdicts.flat_map(verdict => verdict_lines(@roster, verdict))
 }
 
 fn Simulation.explain_panels(self) -> List<Text> {
