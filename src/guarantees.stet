@@ -92,6 +92,7 @@ pub spec fn Network.are_verdicts_on_connected_groups(self, verdicts: [Verdict]) 
     }
     and every verdict in verdicts {
       @is_verdict_on(verdict.group, verdict)
+        and verdict.is_satisfied() == may_change(verdict.group, @memories())
         and every panel in verdict.group.members { @wiring.is_group_of(panel, verdict.group) }
     }
 }

@@ -1,6 +1,6 @@
 // A simulated network of panels. Its caller decides when each message arrives and when each leader
 // stops waiting, so messages can be lost, delayed, reordered and repeated.
-part guarantees
+part entitlement, guarantees
 
 import ./conduct { Step }
 import ./group { Group, PanelId, same_members, successors_overlap }
@@ -71,9 +71,11 @@ pub fn Network.discard(edit self, at: Size) { @in_flight.remove(at) }
 pub fn Network.verdict_on(self, group: Group) -> Verdict {
   claim @is_verdict_on(group, result)
   claim result.group == group
+  claim result.allows_change() == may_change(group, @memories())
 
-  verdict = Verdict.of(group.members.map(from => Report { from, memory: @panels[from].memory }))
-  proof same_members(verdict.group, group)
+  reports = group.members.map(from => Report { from, memory: @panels[from].memory })
+  verdict = Verdict.of(reports)
+  proof verdict_is_fair(self, group, reports, verdict)
   verdict
 }
 

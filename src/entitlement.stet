@@ -1,0 +1,91 @@
+// When a group is entitled to a change, said of the panels' memories and without Verdict's helpers.
+part of network
+
+pub spec fn Network.memories(self) -> [Memory] { @panels.map(panel => panel.memory) }
+
+// Rules 3 and 4 of NOTES.md. `memories` has every panel's.
+pub spec fn may_change(group: Group, memories: [Memory]) -> Bool {
+  opaque
+  if group.members.any(id => id >= memories.size) { return false }
+  every id in group.members {
+    last = memories[id].committed
+    (group.satisfies(last.group)
+        or any other in group.members { memories[other].committed.round > last.round })
+      and every attempt in memories[id].attempts {
+        group.satisfies(attempt.group)
+          or any other in group.members { resolves(other, memories[other], attempt) }
+      }
+  }
+}
+
+// The panel has committed the attempt or a later change, or was needed and never recorded it.
+pub spec fn resolves(id: PanelId, memory: Memory, attempt: Session) -> Bool {
+  memory.committed.round >= attempt.round
+    or (attempt.group.has(id) and every kept in memory.attempts { kept.round != attempt.round })
+}
+
+// Just the group has reported, in any order, and each member told what it remembers now.
+pub spec fn are_reports_of(group: Group, memories: [Memory], reports: [Report]) -> Bool {
+  every report in reports {
+    group.has(report.from) and memories.get(report.from) == report.memory
+  }
+    and every id in group.members {
+      any report in reports { report.from == id }
+    }
+}
+
+// So the verdict that the command explains is the one that a leader in that group would reach.
+pub proof fn verdict_is_fair(network: Network, group: Group, reports: [Report], verdict: Verdict) {
+  require are_reports_of(group, network.memories(), reports), verdict.is_drawn_from(reports)
+  claim verdict.group == group
+  claim verdict.is_satisfied() == may_change(group, network.memories())
+
+  same_members(verdict.group, group)
+  prove every report in reports { network.ledger.backs(report.memory) }
+  if verdict.is_satisfied() {
+    allowed_is_entitled(network.ledger, network.memories(), reports, verdict)
+  }
+
+  if may_change(group, network.memories()) {
+    entitled_is_allowed(network.memories(), reports, verdict)
+  }
+}
+
+proof fn allowed_is_entitled(
+  ledger: Ledger,
+  memories: [Memory],
+  reports: [Report],
+  verdict: Verdict,
+) {
+  require are_reports_of(verdict.group, memories, reports), verdict.is_drawn_from(reports)
+  require ledger.is_valid(), every report in reports { ledger.backs(report.memory) }
+  require verdict.is_satisfied()
+  claim may_change(verdict.group, memories)
+
+  group = verdict.group
+  prove every report in reports {
+    report.memory.committed == verdict.committed or any other in group.members {
+      memories[other].committed.round > report.memory.committed.round
+    }
+  }
+
+  prove every report in reports {
+    every attempt in report.memory.attempts {
+      verdict.unresolved.has(attempt)
+        or any other in group.members { resolves(other, memories[other], attempt) }
+    }
+  }
+}
+
+proof fn entitled_is_allowed(memories: [Memory], reports: [Report], verdict: Verdict) {
+  require are_reports_of(verdict.group, memories, reports), verdict.is_drawn_from(reports)
+  require may_change(verdict.group, memories)
+  claim verdict.is_satisfied()
+
+  group = verdict.group
+  prove every id in group.members { memories[id].committed.round <= verdict.committed.round }
+  prove group.satisfies(verdict.committed.group)
+  prove every attempt in verdict.unresolved {
+    every id in group.members { not resolves(id, memories[id], attempt) }
+  }
+}
