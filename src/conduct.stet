@@ -1,9 +1,13 @@
 // All that the proof of safety needs to know about one step of a panel. Panel.handle claims to
 // keep to this, so the proof about the whole network never looks inside it.
+part duties
+
 import ./group { PanelId }
 import ./ledger { Proposal }
-import ./memory { Session }
+import ./memory { Round, Session }
 import ./panel { Event, Gathering, Message, Panel, Reaction }
+import ./timetable { Setting }
+import ./verdict { Report }
 
 pub spec data Step { before: Panel, event: Event, after: Panel, reaction: Reaction }
 

@@ -9,7 +9,7 @@ import ./ledger {
   step_keeps_valid, step_sends_truth, stays_true,
 }
 import ./memory { Memory, Round, Session }
-import ./panel { Event, Message, Notice, Panel }
+import ./panel { Event, Message, Panel, Reaction }
 import ./timetable { Setting }
 import ./verdict { Report, Verdict }
 import ./wiring { Wiring, are_apart }
@@ -24,9 +24,11 @@ pub type Network {
   ledger: ProofOnly<Ledger>,
 }
   claim @wiring.panel_count() == @panels.size
+  claim every id: PanelId { @everyone.has(id) == (id < @panels.size) }
   claim @ledger.is_valid()
   claim every id, panel in @panels { panel.id == id and @ledger.describes(panel) }
   claim every envelope in @in_flight { @ledger.vouches_for(envelope.from, envelope.message) }
+  claim every envelope in @in_flight { envelope.message.recipients(@everyone).has(envelope.to) }
   claim every method { @follows(old self) }
 
 pub fn Network.new(panel_count: Size) -> Network {
@@ -41,6 +43,8 @@ pub fn Network.new(panel_count: Size) -> Network {
 }
 
 pub fn Network.switch_off(edit self, panel: PanelId) {
+  claim @took_step(old self, panel, :lost_power, Reaction {})
+
   @wiring.set_power(panel, false)
   _ = @step(panel, :lost_power)
 }
@@ -49,19 +53,32 @@ pub fn Network.switch_on(edit self, panel: PanelId) { @wiring.set_power(panel, t
 
 pub fn Network.split(edit self, parts: [Group]) { @wiring.split(parts) }
 
-pub fn Network.request(edit self, leader: PanelId, change: Setting) {
+pub fn Network.request(edit self, leader: PanelId, change: Setting) -> Reaction {
   require @wiring.has_power(leader)
+  claim @took_step(old self, leader, :requested(change), result)
 
-  _ = @step(leader, :requested(change))
+  @step(leader, :requested(change))
 }
 
-pub fn Network.time_out(edit self, leader: PanelId) -> Notice? { @step(leader, :timed_out) }
+pub fn Network.time_out(edit self, leader: PanelId) -> Reaction {
+  claim @took_step(old self, leader, :timed_out, result)
+
+  @step(leader, :timed_out)
+}
 
 // Hands a message to its recipient, if the wiring carries it. It stays in flight until it's
 // discarded, so it can arrive any number of times.
-pub fn Network.deliver(edit self, at: Size) -> Notice? {
+pub fn Network.deliver(edit self, at: Size) -> Reaction {
+  require at < @in_flight.size
+  spec envelope = (old @in_flight)[at]
+  claim if (old @wiring).carries(envelope.from, envelope.to) {
+    @took_step(old self, envelope.to, :heard(envelope.from, envelope.message), result)
+  } else {
+    identical(self, old self)
+  }
+
   Envelope { from, to, message } = copy @in_flight[at]
-  if not @wiring.carries(from, to) { return none }
+  if not @wiring.carries(from, to) { return Reaction {} }
   @step(to, :heard(from, message))
 }
 
@@ -107,9 +124,10 @@ pub fn Network.verdicts(self) -> List<Verdict> {
 }
 
 // Every change to a panel goes through here.
-fn Network.step(edit self, id: PanelId, event: Event) -> Notice? {
+fn Network.step(edit self, id: PanelId, event: Event) -> Reaction {
   require id < @panels.size
   proved require if event is :heard(from, message) { @ledger.vouches_for(from, message) }
+  claim @took_step(old self, id, event, result)
 
   spec before = @panels[id]
   spec others = @panels
@@ -132,10 +150,38 @@ fn Network.step(edit self, id: PanelId, event: Event) -> Notice? {
 
   if reaction.message is some(message) {
     proof step_sends_truth(ledger, step, message)
-    for to in message.recipients(@everyone) {
+    spec waiting = @in_flight.items()
+    recipients = message.recipients(@everyone)
+    for done, to in recipients {
+      invariant @in_flight.items() == waiting + envelopes(id, recipients[..done], message)
+
       @in_flight.push_back(Envelope { from: id, to, message })
     }
   }
 
-  reaction.notice
+  reaction
+}
+
+// This panel alone has handled an event, as it should, and what it sent has joined the queue.
+pub spec fn Network.took_step(
+  self,
+  earlier: Network,
+  id: PanelId,
+  event: Event,
+  reaction: Reaction,
+) -> Bool {
+  if id >= earlier.panels.size or @panels.size != earlier.panels.size { return false }
+  step = Step { before: earlier.panels[id], event, after: @panels[id], reaction }
+  step.is_diligent()
+    and every other, panel in @panels { other == id or panel == earlier.panels[other] }
+    and @in_flight.items() == earlier.in_flight.items() + earlier.sent_by(id, reaction)
+}
+
+pub spec fn Network.sent_by(self, from: PanelId, reaction: Reaction) -> [Envelope] {
+  message = reaction.message else return []
+  envelopes(from, message.recipients(@everyone), message)
+}
+
+pub spec fn envelopes(from: PanelId, recipients: [PanelId], message: Message) -> [Envelope] {
+  recipients.map(to => Envelope { from, to, message })
 }

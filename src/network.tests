@@ -10,7 +10,7 @@ fn Network.deliver_all(edit self) {
 }
 
 fn Network.change(edit self, leader: PanelId, change: Setting) {
-  @request(leader, change)
+  _ = @request(leader, change)
   @deliver_all()
   _ = @time_out(leader)
   @deliver_all()
@@ -45,7 +45,10 @@ test "the panels that come back first can't outvote the few that carried on" {
 
 test "when all the panels lead a change at once, just one is committed" (seed: u64) {
   var rng = random.new(seed), network = Network.new(4)
-  for leader in 0..4 { network.request(leader, Setting { ..morning, from: leader }) }
+  for leader in 0..4 {
+    _ = network.request(leader, Setting { ..morning, from: leader })
+  }
+
   for _ in 0..2 {
     while not network.in_flight.is_empty() {
       at = rng.below(network.in_flight.size)
@@ -69,7 +72,7 @@ fn Network.disturb(edit self, edit rng: random.Rng, step: Size) {
     1..=4 => @switch_on(panel)
     5..=6 => @split([Group.of(@everyone.members.filter(_ => rng.chance(0.4)))])
     7 => _ = @time_out(panel)
-    8 => if @wiring.has_power(panel) { @request(panel, Setting { ..night, from: step }) }
+    8 => if @wiring.has_power(panel) { _ = @request(panel, Setting { ..night, from: step }) }
     else => if not @in_flight.is_empty() {
       at = rng.below(@in_flight.size)
       if rng.chance(0.95) { _ = @deliver(at) }
@@ -77,7 +80,7 @@ fn Network.disturb(edit self, edit rng: random.Rng, step: Size) {
     } else if @panels.find_where(each => each.task is not :idle) is some(leader) {
       _ = @time_out(leader)
     } else if @wiring.has_power(panel) {
-      @request(panel, Setting { ..morning, from: step })
+      _ = @request(panel, Setting { ..morning, from: step })
     }
   }
 }

@@ -64,6 +64,7 @@ pub fn Panel.new(id: PanelId, everyone: Group) -> Panel {
 
 pub fn Panel.handle(edit self, event: Event) -> Reaction {
   claim Step { before: old self, event, after: self, reaction: result }.is_proper()
+  claim Step { before: old self, event, after: self, reaction: result }.is_diligent()
   claim if event is :lost_power { @promised == old @promised and @memory == old @memory }
 
   // A leader that has heard from anyone makes an attempt exactly when the verdict allows it, and

@@ -61,7 +61,7 @@ fn Simulation.change(edit self, leader: PanelId, setting: Setting, until: Stage?
   }
 
   var story = Story.new()
-  @network.request(leader, setting)
+  _ = @network.request(leader, setting)
   @deliver_until(none, edit story)
   @time_out(leader, edit story)
   @deliver_until(until, edit story)
@@ -92,7 +92,7 @@ fn Simulation.deliver_until(edit self, until: Stage?, edit story: Story) {
       story.add_loss(recipient, envelope.message)
     }
 
-    if @network.deliver(@paused) is some(notice) { story.add(recipient, notice) }
+    if @network.deliver(@paused).notice is some(notice) { story.add(recipient, notice) }
     @network.discard(@paused)
   }
 }
@@ -106,5 +106,5 @@ fn stage_of(message: Message) -> Stage? {
 }
 
 fn Simulation.time_out(edit self, leader: PanelId, edit story: Story) {
-  if @network.time_out(leader) is some(notice) { story.add(leader, notice) }
+  if @network.time_out(leader).notice is some(notice) { story.add(leader, notice) }
 }
