@@ -28,6 +28,10 @@ pub fn Group.of(panels: [PanelId]) -> Group {
 
 pub fn Group.has(self, panel: PanelId) -> Bool { @members.has(panel) }
 
+pub spec fn Group.only(self, is_kept: fn(PanelId) -> Bool) -> Group {
+  Group { members: @members.filter(is_kept) }
+}
+
 pub fn Group.top_ranked(self) -> PanelId? { @members.first() }
 
 pub fn Group.votes_from(self, earlier: Group) -> Size {

@@ -170,11 +170,20 @@ pub spec fn Network.took_step(
   event: Event,
   reaction: Reaction,
 ) -> Bool {
-  if id >= earlier.panels.size or @panels.size != earlier.panels.size { return false }
-  step = Step { before: earlier.panels[id], event, after: @panels[id], reaction }
-  step.is_diligent()
-    and every other, panel in @panels { other == id or panel == earlier.panels[other] }
+  @has_handled(earlier, id, event, reaction)
     and @in_flight.items() == earlier.in_flight.items() + earlier.sent_by(id, reaction)
+}
+
+pub spec fn Network.has_handled(
+  self,
+  earlier: Network,
+  id: PanelId,
+  event: Event,
+  reaction: Reaction,
+) -> Bool {
+  if id >= earlier.panels.size or @panels.size != earlier.panels.size { return false }
+  Step { before: earlier.panels[id], event, after: @panels[id], reaction }.is_diligent()
+    and every other, panel in @panels { other == id or panel == earlier.panels[other] }
 }
 
 pub spec fn Network.sent_by(self, from: PanelId, reaction: Reaction) -> [Envelope] {

@@ -3,6 +3,7 @@ import ./explain { attempt_name, timetable_text, verdict_lines }
 import ./group { PanelId }
 import ./network { Network }
 import ./panel { Message }
+import ./relay
 import ./script { Instruction, Roster, Stage }
 import ./story { Story }
 import ./timetable { Setting }
@@ -61,8 +62,7 @@ fn Simulation.change(edit self, leader: PanelId, setting: Setting, until: Stage?
   }
 
   var story = Story.new()
-  _ = @network.request(leader, setting)
-  @deliver_until(none, edit story)
+  relay.gather(edit @network, leader, setting)
   @time_out(leader, edit story)
   @deliver_until(until, edit story)
   var lines = story.lines(@roster)
