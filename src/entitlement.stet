@@ -6,7 +6,7 @@ pub spec fn Network.memories(self) -> [Memory] { @panels.map(panel => panel.memo
 pub spec fn Network.group_of(self, panel: PanelId) -> Group {
   claim if @wiring.is_on(panel) { @wiring.is_group_of(panel, result) }
 
-  @everyone.only(other => @wiring.is_on(other) and @wiring.links(panel, other))
+  @everyone.only(other => @wiring.reaches(panel, other))
 }
 
 // Rules 3 and 4 of NOTES.md. `memories` has every panel's.

@@ -84,6 +84,23 @@ proof fn tells_all(network: Network, group: Group, verdict: Verdict, up_to: Roun
   claim every panel in verdict.group.members { group.has(panel) }
 }
 
+// An attempt or a commit only goes to panels that have already promised its round, and no other
+// session has that round.
+pub proof fn was_promised(network: Network, at: Size, session: Session) {
+  require at < network.in_flight.size, network.in_flight[at].to < network.panels.size
+  require network.in_flight[at].message == :attempt(session)
+    or network.in_flight[at].message == :commit(session)
+
+  spec recipient = network.panels[network.in_flight[at].to]
+  claim session.round <= recipient.promised
+  claim if recipient.memory.committed.round == session.round {
+    recipient.memory.committed == session
+  }
+
+  prove network.ledger.is_proposed(session) and session.group.has(recipient.id)
+  prove network.ledger.describes(recipient)
+}
+
 // Every panel with power is in just one verdict's group, with just the panels that it can hear.
 pub spec fn Network.are_verdicts_on_connected_groups(self, verdicts: [Verdict]) -> Bool {
   are_apart(verdicts.map(verdict => verdict.group))

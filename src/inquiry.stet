@@ -32,9 +32,7 @@ pub spec fn has_only_asked(now: Network, start: Network, leader: PanelId) -> Boo
 // No panel began with a promise whose number reaches the ceiling.
 spec data Inquiry { start: Network, leader: PanelId, change: Setting, ceiling: Int }
 
-spec fn Inquiry.reaches(self, id: PanelId) -> Bool {
-  @start.wiring.is_on(id) and @start.wiring.links(@leader, id)
-}
+spec fn Inquiry.reaches(self, id: PanelId) -> Bool { @start.wiring.reaches(@leader, id) }
 
 spec fn Inquiry.queue(self, now: Network) -> [Envelope] { waiting(now, @start.in_flight.size) }
 

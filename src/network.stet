@@ -71,7 +71,7 @@ pub fn Network.time_out(edit self, leader: PanelId) -> Reaction {
 pub fn Network.deliver(edit self, at: Size) -> Reaction {
   require at < @in_flight.size
   spec envelope = (old @in_flight)[at]
-  claim if (old @wiring).carries(envelope.from, envelope.to) {
+  claim if (old @wiring).reaches(envelope.from, envelope.to) {
     @took_step(old self, envelope.to, :heard(envelope.from, envelope.message), result)
   } else {
     identical(self, old self)

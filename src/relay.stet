@@ -1,17 +1,57 @@
 // Takes a change through the network as a script does, with each message arriving once, in order.
 // The oldest `paused` messages stay where they are.
-part inquiry
+part completion, inquiry
 
 import ./conduct { Step }
 import ./group { Group, PanelId }
-import ./memory { Round }
-import ./network { Envelope, Network, are_reports_of }
-import ./panel { Gathering, Message, Reaction }
+import ./memory { Memory, Round, Session }
+import ./network { Envelope, Network, are_reports_of, was_promised }
+import ./panel { Gathering, Message, Panel, Reaction, Task }
+import ./script { Stage }
+import ./story { Story }
 import ./timetable { Setting }
 import ./verdict { Report }
+import ./wiring { Wiring }
+
+// Enters a change at a panel, and takes it as far as the given stage, or else to its end. Any
+// messages that are in flight stay paused.
+pub fn enter(edit network: Network, leader: PanelId, change: Setting, until: Stage?) -> Story {
+  require network.wiring.has_power(leader)
+  proved require is_quiet(network)
+  claim terminates
+  claim is_quiet(network)
+
+  var story = Story.new()
+  paused = network.in_flight.size
+  gather(edit network, leader, change)
+  if network.time_out(leader).notice is some(notice) { story.add(leader, notice) }
+  deliver_until(edit network, paused, until, edit story)
+  story
+}
+
+// Delivers the paused messages, and then every leader that's still waiting gives up.
+pub fn resume(edit network: Network) -> Story {
+  proved require is_quiet(network)
+  claim terminates
+  claim is_quiet(network) and network.in_flight.is_empty()
+  claim completes_attempts(network, old network)
+
+  var story = Story.new()
+  deliver_until(edit network, 0, none, edit story)
+  proof nothing_left_to_deliver(network, 0)
+  spec delivered = network
+  for leader in 0..network.panels.size {
+    invariant is_quiet(network) and network.in_flight.is_empty()
+    invariant network.memories() == delivered.memories()
+
+    if network.time_out(leader).notice is some(notice) { story.add(leader, notice) }
+  }
+
+  story
+}
 
 // Enters a change, and lets the leader hear from every panel that it can reach.
-pub fn gather(edit network: Network, leader: PanelId, change: Setting) {
+fn gather(edit network: Network, leader: PanelId, change: Setting) {
   require network.wiring.has_power(leader)
   claim terminates
   claim has_gathered(network, old network, leader, change)
@@ -34,6 +74,41 @@ pub fn gather(edit network: Network, leader: PanelId, change: Setting) {
   proof inquiry_ends(inquiry, network)
 }
 
+// Delivers the messages that aren't paused, in order, and stops before any of the given stage.
+fn deliver_until(edit network: Network, paused: Size, until: Stage?, edit story: Story) {
+  require paused <= network.in_flight.size
+  proved require is_quiet(network)
+  claim terminates
+  claim is_quiet(network) and keeps_setup(network, old network, paused)
+  claim keeps_attempts_going(network, old network, paused)
+  claim until is not none or network.in_flight.size == paused
+
+  while network.in_flight.get(paused) is some(envelope) {
+    invariant is_quiet(network) and keeps_setup(network, old network, paused)
+    invariant keeps_attempts_going(network, old network, paused)
+    decreases (leaders_confirming(network), workload(waiting(network, paused)))
+
+    if until is some(stage) and stage_of(envelope.message) == stage { return }
+    recipient = envelope.to
+    if not network.wiring.carries(envelope.from, recipient) {
+      story.add_loss(recipient, envelope.message)
+    }
+
+    spec before = network
+    reaction = deliver_next(edit network, paused)
+    proof delivery_makes_progress(before, network, paused, reaction)
+    if reaction.notice is some(notice) { story.add(recipient, notice) }
+  }
+}
+
+fn stage_of(message: Message) -> Stage? {
+  match message {
+    :attempt(_) => :attempt
+    :commit(_) => :commit
+    :ask(_) | :report(_, _) | :outdated(_, _) | :recorded(_) => none
+  }
+}
+
 fn deliver_next(edit network: Network, paused: Size) -> Reaction {
   require paused < network.in_flight.size
   claim has_relayed(network, old network, paused, result)
@@ -53,7 +128,7 @@ spec fn has_relayed(now: Network, was: Network, paused: Size, reaction: Reaction
   queue = waiting(was, paused)
   next = queue.first() else return false
   keeps_setup(now, was, paused)
-    and if was.wiring.carries(next.from, next.to) {
+    and if was.wiring.reaches(next.from, next.to) {
       now.has_handled(was, next.to, :heard(next.from, next.message), reaction)
         and waiting(now, paused) == queue[1..] + was.sent_by(next.to, reaction)
     } else {

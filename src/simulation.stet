@@ -2,18 +2,13 @@
 import ./explain { attempt_name, timetable_text, verdict_lines }
 import ./group { PanelId }
 import ./network { Network }
-import ./panel { Message }
-import ./relay
+import ./relay { is_quiet }
 import ./script { Instruction, Roster, Stage }
-import ./story { Story }
 import ./timetable { Setting }
 
-pub type Simulation {
-  pub readonly roster: Roster,
-  network: Network,
-  // This many of the oldest messages are paused. Between instructions, no others are in flight.
-  paused: Size = 0,
-}
+// Between instructions, the messages in flight are the paused ones.
+pub type Simulation { pub readonly roster: Roster, network: Network }
+  claim is_quiet(@network)
 
 pub fn Simulation.new(take roster: Roster) -> Simulation {
   Simulation { network: Network.new(roster.names.size), roster }
@@ -61,13 +56,9 @@ fn Simulation.change(edit self, leader: PanelId, setting: Setting, until: Stage?
     return ["{@roster.names[leader]} has no power, so the change can't be entered there."]
   }
 
-  var story = Story.new()
-  relay.gather(edit @network, leader, setting)
-  @time_out(leader, edit story)
-  @deliver_until(until, edit story)
-  var lines = story.lines(@roster)
-  if until is some(stage) and @network.in_flight.size > @paused {
-    @paused = @network.in_flight.size
+  paused = @network.in_flight.size
+  var lines = relay.enter(edit @network, leader, setting, until).lines(@roster)
+  if until is some(stage) and @network.in_flight.size > paused {
     lines.push("{@roster.names[leader]} sent the {stage.name}, which is paused on its way.")
   }
 
@@ -75,36 +66,7 @@ fn Simulation.change(edit self, leader: PanelId, setting: Setting, until: Stage?
 }
 
 fn Simulation.resume(edit self) -> List<Text> {
-  if @paused == 0 { return ["Nothing is paused."] }
-  var story = Story.new()
-  @paused = 0
-  @deliver_until(none, edit story)
-  for leader in 0..@network.panels.size { @time_out(leader, edit story) }
+  if @network.in_flight.is_empty() { return ["Nothing is paused."] }
+  story = relay.resume(edit @network)
   story.lines(@roster) + @explain_groups()
-}
-
-// Delivers the messages that aren't paused, in order, and stops before any of the given stage.
-fn Simulation.deliver_until(edit self, until: Stage?, edit story: Story) {
-  while @network.in_flight.get(@paused) is some(envelope) {
-    if until is some(stage) and stage_of(envelope.message) == stage { return }
-    recipient = envelope.to
-    if not @network.wiring.carries(envelope.from, recipient) {
-      story.add_loss(recipient, envelope.message)
-    }
-
-    if @network.deliver(@paused).notice is some(notice) { story.add(recipient, notice) }
-    @network.discard(@paused)
-  }
-}
-
-fn stage_of(message: Message) -> Stage? {
-  match message {
-    :attempt(_) => :attempt
-    :commit(_) => :commit
-    :ask(_) | :report(_, _) | :outdated(_, _) | :recorded(_) => none
-  }
-}
-
-fn Simulation.time_out(edit self, leader: PanelId, edit story: Story) {
-  if @network.time_out(leader).notice is some(notice) { story.add(leader, notice) }
 }

@@ -16,10 +16,13 @@ pub spec fn Wiring.links(self, a: PanelId, b: PanelId) -> Bool {
   a < @sockets.size and b < @sockets.size and @sockets[a].segment == @sockets[b].segment
 }
 
+pub spec fn Wiring.reaches(self, from: PanelId, to: PanelId) -> Bool {
+  @is_on(to) and @links(from, to)
+}
+
 // The group is just this panel and the others that can exchange messages with it.
 pub spec fn Wiring.is_group_of(self, panel: PanelId, group: Group) -> Bool {
-  @is_on(panel)
-    and every other: PanelId { group.has(other) == (@is_on(other) and @links(panel, other)) }
+  @is_on(panel) and every other: PanelId { group.has(other) == @reaches(panel, other) }
 }
 
 pub fn Wiring.new(panel_count: Size) -> Wiring {
@@ -98,7 +101,7 @@ pub spec fn are_apart(groups: [Group]) -> Bool {
 
 // A message that has been sent can arrive even if its sender has lost power since.
 pub fn Wiring.carries(self, from: PanelId, to: PanelId) -> Bool {
-  claim result == (@is_on(to) and @links(from, to))
+  claim result == @reaches(from, to)
 
   @has_power(to) and @sockets[from].segment == @sockets[to].segment
 }
