@@ -101,6 +101,27 @@ pub proof fn was_promised(network: Network, at: Size, session: Session) {
   prove network.ledger.describes(recipient)
 }
 
+// A new attempt has a higher version than any panel that answered its leader has committed.
+pub proof fn attempt_is_newer(
+  was: Network,
+  now: Network,
+  leader: PanelId,
+  attempt: Session,
+  id: PanelId,
+) {
+  require now.follows(was), leader < was.panels.size, id < was.panels.size
+  require was.panels[leader].task is :gathering(gathering) and gathering.round == attempt.round
+  require now.panels[leader].task is :confirming(confirming) and confirming.attempt == attempt
+  require was.panels[id].promised <= attempt.round
+
+  spec committed = was.panels[id].memory.committed
+  claim attempt.timetable.version > committed.timetable.version
+
+  prove was.ledger.describes(was.panels[leader]) and now.ledger.describes(now.panels[leader])
+  prove was.ledger.is_decided(committed)
+  builds_on_decided(now.ledger, committed, attempt)
+}
+
 // Every panel with power is in just one verdict's group, with just the panels that it can hear.
 pub spec fn Network.are_verdicts_on_connected_groups(self, verdicts: [Verdict]) -> Bool {
   are_apart(verdicts.map(verdict => verdict.group))

@@ -1,11 +1,13 @@
 // Takes a change through the network as a script does, with each message arriving once, in order.
 // The oldest `paused` messages stay where they are.
-part completion, inquiry
+part completion, inquiry, outcome
 
 import ./conduct { Step }
 import ./group { Group, PanelId }
 import ./memory { Memory, Round, Session }
-import ./network { Envelope, Network, are_reports_of, was_promised }
+import ./network {
+  Envelope, Network, are_reports_of, attempt_is_newer, may_change, verdict_is_fair, was_promised,
+}
 import ./panel { Gathering, Message, Panel, Reaction, Task }
 import ./script { Stage }
 import ./story { Story }
@@ -19,13 +21,35 @@ pub fn enter(edit network: Network, leader: PanelId, change: Setting, until: Sta
   require network.wiring.has_power(leader)
   proved require is_quiet(network)
   claim terminates
-  claim is_quiet(network)
+  claim is_quiet(network) and keeps_setup(network, old network, old network.in_flight.size)
+  claim spares_others(network, old network, leader)
+  claim if is_entitled(old network, leader) {
+    is_granted(network, old network, leader, change, until)
+  } else {
+    is_refused(network, old network)
+  }
 
   var story = Story.new()
   paused = network.in_flight.size
   gather(edit network, leader, change)
-  if network.time_out(leader).notice is some(notice) { story.add(leader, notice) }
+  spec gathered = network
+  decision = network.time_out(leader)
+  proof leader_decides(old network, gathered, network, leader, change, decision)
+  if decision.notice is some(notice) { story.add(leader, notice) }
   deliver_until(edit network, paused, until, edit story)
+  proof {
+    if is_entitled(old network, leader) and decision.message is some(:attempt(attempt)) {
+      if until is none { nothing_left_to_deliver(network, paused) }
+      stays_under_way(
+        attempt,
+        network.panels,
+        waiting(network, paused),
+        network.panels,
+        waiting(network, 0),
+      )
+    }
+  }
+
   story
 }
 
@@ -82,10 +106,27 @@ fn deliver_until(edit network: Network, paused: Size, until: Stage?, edit story:
   claim is_quiet(network) and keeps_setup(network, old network, paused)
   claim keeps_attempts_going(network, old network, paused)
   claim until is not none or network.in_flight.size == paused
+  claim if old network.in_flight.size == paused {
+    network.panels == old network.panels and network.in_flight.size == paused
+  }
+
+  claim every leader: PanelId {
+    not is_local(old network, paused, leader) or spares_others(network, old network, leader)
+  }
 
   while network.in_flight.get(paused) is some(envelope) {
     invariant is_quiet(network) and keeps_setup(network, old network, paused)
     invariant keeps_attempts_going(network, old network, paused)
+    invariant if old network.in_flight.size == paused {
+      network.panels == old network.panels and network.in_flight.size == paused
+    }
+
+    invariant every leader: PanelId {
+      if is_local(old network, paused, leader) {
+        is_local(network, paused, leader) and spares_others(network, old network, leader)
+      }
+    }
+
     decreases (leaders_confirming(network), workload(waiting(network, paused)))
 
     if until is some(stage) and stage_of(envelope.message) == stage { return }
@@ -97,6 +138,14 @@ fn deliver_until(edit network: Network, paused: Size, until: Stage?, edit story:
     spec before = network
     reaction = deliver_next(edit network, paused)
     proof delivery_makes_progress(before, network, paused, reaction)
+    prove every leader: PanelId {
+      if is_local(before, paused, leader) {
+        is_local(network, paused, leader) and spares_others(network, before, leader)
+      }
+    } by {
+      delivery_stays_local(before, network, paused, reaction, leader)
+    }
+
     if reaction.notice is some(notice) { story.add(recipient, notice) }
   }
 }
