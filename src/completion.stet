@@ -119,7 +119,7 @@ proof fn attempt_goes_on(
   prove every id in attempt.group.members { now.panels[id].promised <= attempt.round }
 }
 
-proof fn nothing_left_to_deliver(network: Network, paused: Size) {
+pub proof fn nothing_left_to_deliver(network: Network, paused: Size) {
   require network.in_flight.size == paused
   claim every attempt: Session {
     if is_under_way(attempt, network.panels, waiting(network, paused)) {

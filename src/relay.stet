@@ -21,6 +21,7 @@ pub fn enter(edit network: Network, leader: PanelId, change: Setting, until: Sta
   require network.wiring.has_power(leader)
   proved require is_quiet(network)
   claim terminates
+  claim network.follows(old network)
   claim is_quiet(network) and keeps_setup(network, old network, old network.in_flight.size)
   claim spares_others(network, old network, leader)
   claim if is_entitled(old network, leader) {
@@ -57,7 +58,9 @@ pub fn enter(edit network: Network, leader: PanelId, change: Setting, until: Sta
 pub fn resume(edit network: Network) -> Story {
   proved require is_quiet(network)
   claim terminates
+  claim network.follows(old network)
   claim is_quiet(network) and network.in_flight.is_empty()
+  claim network.wiring == old network.wiring
   claim completes_attempts(network, old network)
 
   var story = Story.new()
@@ -65,6 +68,7 @@ pub fn resume(edit network: Network) -> Story {
   proof nothing_left_to_deliver(network, 0)
   spec delivered = network
   for leader in 0..network.panels.size {
+    invariant network.follows(old network)
     invariant is_quiet(network) and network.in_flight.is_empty()
     invariant network.memories() == delivered.memories()
 
@@ -78,6 +82,7 @@ pub fn resume(edit network: Network) -> Story {
 fn gather(edit network: Network, leader: PanelId, change: Setting) {
   require network.wiring.has_power(leader)
   claim terminates
+  claim network.follows(old network)
   claim has_gathered(network, old network, leader, change)
 
   paused = network.in_flight.size
@@ -87,6 +92,7 @@ fn gather(edit network: Network, leader: PanelId, change: Setting) {
   spec inquiry = Inquiry { start, leader, change, ceiling }
   proof inquiry_opens(inquiry, network, asking)
   while network.in_flight.size > paused {
+    invariant network.follows(old network)
     invariant inquiry.is_open(network)
     decreases (ceiling - network.panels[leader].promised.number, workload(waiting(network, paused)))
 
@@ -103,6 +109,7 @@ fn deliver_until(edit network: Network, paused: Size, until: Stage?, edit story:
   require paused <= network.in_flight.size
   proved require is_quiet(network)
   claim terminates
+  claim network.follows(old network)
   claim is_quiet(network) and keeps_setup(network, old network, paused)
   claim keeps_attempts_going(network, old network, paused)
   claim until is not none or network.in_flight.size == paused
@@ -115,6 +122,7 @@ fn deliver_until(edit network: Network, paused: Size, until: Stage?, edit story:
   }
 
   while network.in_flight.get(paused) is some(envelope) {
+    invariant network.follows(old network)
     invariant is_quiet(network) and keeps_setup(network, old network, paused)
     invariant keeps_attempts_going(network, old network, paused)
     invariant if old network.in_flight.size == paused {
@@ -160,6 +168,7 @@ fn stage_of(message: Message) -> Stage? {
 
 fn deliver_next(edit network: Network, paused: Size) -> Reaction {
   require paused < network.in_flight.size
+  claim network.follows(old network)
   claim has_relayed(network, old network, paused, result)
 
   reaction = network.deliver(paused)

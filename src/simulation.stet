@@ -1,10 +1,17 @@
 // Carries out a script's instructions on a network, and says what came of each.
+part effects
+
 import ./explain { attempt_name, timetable_text, verdict_lines }
-import ./group { PanelId }
+import ./group { Group, PanelId }
+import ./memory { Session }
 import ./network { Network }
-import ./relay { is_quiet }
+import ./relay {
+  completes_attempts, is_entitled, is_granted, is_paused, is_quiet, is_refused,
+  nothing_left_to_deliver, stays_under_way, waiting,
+}
 import ./script { Instruction, Roster, Stage }
 import ./timetable { Setting }
+import ./wiring { Wiring, are_apart }
 
 // Between instructions, the messages in flight are the paused ones.
 pub type Simulation { pub readonly roster: Roster, network: Network }
@@ -15,12 +22,18 @@ pub fn Simulation.new(take roster: Roster) -> Simulation {
 }
 
 pub fn Simulation.run(edit self, instruction: Instruction) -> List<Text> {
+  claim terminates
+  claim @network.follows(old @network)
+  claim has_effect(instruction, old @network, @network)
+  claim rewires(instruction, old @network.wiring, @network.wiring)
+  claim spares_paused_changes(instruction, old @network, @network)
+
   match instruction {
     :change(leader, setting, until) => return @change(leader, setting, until)
     :resume => return @resume()
     :status => return @explain_panels() + @explain_groups()
-    :off(group) => for panel in group.members { @network.switch_off(panel) }
-    :on(group) => for panel in group.members { @network.switch_on(panel) }
+    :off(group) => @switch_off(group)
+    :on(group) => @switch_on(group)
     :split(parts) => @network.split(parts)
     :join => @network.split([])
   }
@@ -51,13 +64,58 @@ fn Simulation.explain_panels(self) -> List<Text> {
   lines
 }
 
+fn Simulation.switch_off(edit self, group: Group) {
+  claim @network.follows(old @network) and keeps_disks(@network, old @network)
+  claim rewires(:off(group), old @network.wiring, @network.wiring)
+  claim spares_paused_changes(:off(group), old @network, @network)
+
+  spec was = @network
+  for done, panel in group.members {
+    invariant is_quiet(@network) and @network.follows(was) and keeps_disks(@network, was)
+    invariant @network.in_flight.items() == was.in_flight.items()
+    invariant every id, each in @network.panels { group.has(id) or each == was.panels[id] }
+    invariant @network.wiring.has_links_of(was.wiring)
+    invariant every id: PanelId {
+      @network.wiring.is_on(id) == (was.wiring.is_on(id) and not group.members[..done].has(id))
+    }
+
+    @network.switch_off(panel)
+  }
+
+  proof others_stay_paused(:off(group), was, @network)
+}
+
+fn Simulation.switch_on(edit self, group: Group) {
+  claim @network.follows(old @network)
+  claim @network.panels == old @network.panels
+    and @network.in_flight.items() == (old @network).in_flight.items()
+  claim rewires(:on(group), old @network.wiring, @network.wiring)
+
+  spec was = @network
+  for done, panel in group.members {
+    invariant is_quiet(@network) and @network.follows(was)
+    invariant @network.panels == was.panels and @network.in_flight.items() == was.in_flight.items()
+    invariant @network.wiring.has_links_of(was.wiring)
+    invariant every id: PanelId {
+      @network.wiring.is_on(id) == (was.wiring.is_on(id) or group.members[..done].has(id))
+    }
+
+    @network.switch_on(panel)
+  }
+}
+
 fn Simulation.change(edit self, leader: PanelId, setting: Setting, until: Stage?) -> List<Text> {
+  claim @network.follows(old @network) and @network.wiring == old @network.wiring
+  claim has_effect(:change(leader, setting, until), old @network, @network)
+  claim spares_paused_changes(:change(leader, setting, until), old @network, @network)
+
   if not @network.wiring.has_power(leader) {
     return ["{@roster.names[leader]} has no power, so the change can't be entered there."]
   }
 
   paused = @network.in_flight.size
   var lines = relay.enter(edit @network, leader, setting, until).lines(@roster)
+  proof others_stay_paused(:change(leader, setting, until), old @network, @network)
   if until is some(stage) and @network.in_flight.size > paused {
     lines.push("{@roster.names[leader]} sent the {stage.name}, which is paused on its way.")
   }
@@ -66,7 +124,14 @@ fn Simulation.change(edit self, leader: PanelId, setting: Setting, until: Stage?
 }
 
 fn Simulation.resume(edit self) -> List<Text> {
-  if @network.in_flight.is_empty() { return ["Nothing is paused."] }
+  claim @network.follows(old @network) and @network.wiring == old @network.wiring
+  claim completes_attempts(@network, old @network)
+
+  if @network.in_flight.is_empty() {
+    proof nothing_left_to_deliver(@network, 0)
+    return ["Nothing is paused."]
+  }
+
   story = relay.resume(edit @network)
   story.lines(@roster) + @explain_groups()
 }

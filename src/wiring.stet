@@ -25,6 +25,25 @@ pub spec fn Wiring.is_group_of(self, panel: PanelId, group: Group) -> Bool {
   @is_on(panel) and every other: PanelId { group.has(other) == @reaches(panel, other) }
 }
 
+pub spec fn Wiring.has_power_of(self, other: Wiring) -> Bool {
+  every panel: PanelId { @is_on(panel) == other.is_on(panel) }
+}
+
+pub spec fn Wiring.has_links_of(self, other: Wiring) -> Bool {
+  every a: PanelId {
+    every b: PanelId { @links(a, b) == other.links(a, b) }
+  }
+}
+
+// Two panels are linked just if they're in the same part, or are both in none.
+pub spec fn Wiring.is_split_into(self, parts: [Group]) -> Bool {
+  every a in 0..@sockets.size {
+    every b in 0..@sockets.size {
+      @links(a, b) == every part in parts { part.has(a) == part.has(b) }
+    }
+  }
+}
+
 pub fn Wiring.new(panel_count: Size) -> Wiring {
   claim result.panel_count() == panel_count
   claim every a in 0..panel_count {
@@ -42,9 +61,7 @@ pub fn Wiring.set_power(edit self, panel: PanelId, has_power: Bool) {
     @is_on(a) == if a == panel { has_power } else { (old self).is_on(a) }
   }
 
-  claim every a: PanelId {
-    every b: PanelId { @links(a, b) == (old self).links(a, b) }
-  }
+  claim @has_links_of(old self)
 
   @sockets[panel].has_power = has_power
 }
@@ -52,14 +69,8 @@ pub fn Wiring.set_power(edit self, panel: PanelId, has_power: Bool) {
 // Replaces any earlier split. The panels that aren't in any part stay connected to each other.
 pub fn Wiring.split(edit self, parts: [Group]) {
   claim @panel_count() == (old self).panel_count()
-  claim every panel: PanelId { @is_on(panel) == (old self).is_on(panel) }
-  claim if are_apart(parts) {
-    every a in 0..@panel_count() {
-      every b in 0..@panel_count() {
-        @links(a, b) == every part in parts { part.has(a) == part.has(b) }
-      }
-    }
-  }
+  claim @has_power_of(old self)
+  claim if are_apart(parts) { @is_split_into(parts) }
 
   for edit socket in @sockets { socket.segment = 0 }
   for index, part in parts {
