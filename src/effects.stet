@@ -15,6 +15,12 @@ pub spec fn has_effect(instruction: Instruction, was: Network, now: Network) -> 
   }
 }
 
+// The change that the instruction enters, unless it's refused.
+pub spec fn allowed_by(instruction: Instruction, network: Network) -> [Setting] {
+  :change(leader, setting, _) = instruction else return []
+  if is_entitled(network, leader) { [setting] } else { [] }
+}
+
 pub spec fn keeps_disks(now: Network, was: Network) -> Bool {
   now.panels.size == was.panels.size and every id, panel in now.panels {
     panel.memory == was.panels[id].memory and panel.promised == was.panels[id].promised

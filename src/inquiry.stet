@@ -21,6 +21,7 @@ pub spec fn gathering_at(network: Network, id: PanelId) -> Gathering? {
 
 pub spec fn has_only_asked(now: Network, start: Network, leader: PanelId) -> Bool {
   keeps_setup(now, start, start.in_flight.size)
+    and now.attempted == start.attempted
     and now.panels.size == start.panels.size
     and every id, panel in now.panels {
       panel.memory == start.panels[id].memory

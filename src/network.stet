@@ -1,6 +1,6 @@
 // A simulated network of panels. Its caller decides when each message arrives and when each leader
 // stops waiting, so messages can be lost, delayed, reordered and repeated.
-part entitlement, guarantees
+part entitlement, guarantees, provenance
 
 import ./conduct { Step }
 import ./group { Group, PanelId, same_members, successors_overlap }
@@ -10,7 +10,7 @@ import ./ledger {
 }
 import ./memory { Memory, Round, Session }
 import ./panel { Event, Message, Panel, Reaction }
-import ./timetable { Setting }
+import ./timetable { Setting, settings_were_entered }
 import ./verdict { Report, Verdict }
 import ./wiring { Wiring, are_apart }
 
@@ -21,11 +21,14 @@ pub type Network {
   pub readonly panels: List<Panel>,
   pub readonly wiring: Wiring,
   pub readonly in_flight: Deque<Envelope>,  // oldest first
+  // The change in each attempt that a leader has ever sent. Nothing stores it.
+  pub readonly attempted: ProofOnly<List<Setting>>,
   ledger: ProofOnly<Ledger>,
 }
   claim @wiring.panel_count() == @panels.size
   claim every id: PanelId { @everyone.has(id) == (id < @panels.size) }
   claim @ledger.is_valid()
+  claim draws_only_on(@ledger, @attempted)
   claim every id, panel in @panels { panel.id == id and @ledger.describes(panel) }
   claim every envelope in @in_flight { @ledger.vouches_for(envelope.from, envelope.message) }
   claim every envelope in @in_flight { envelope.message.recipients(@everyone).has(envelope.to) }
@@ -38,6 +41,7 @@ pub fn Network.new(panel_count: Size) -> Network {
     panels: List.filled_by(panel_count, panel => Panel.new(panel, everyone)),
     wiring: Wiring.new(panel_count),
     in_flight: Deque(),
+    attempted: proof_only([]),
     ledger: proof_only(Ledger.new(Memory.new(everyone).committed)),
   }
 }
@@ -134,6 +138,8 @@ fn Network.step(edit self, id: PanelId, event: Event) -> Reaction {
   spec ledger = @ledger
   reaction = @panels[id].handle(event)
   spec step = Step { before, event, after: @panels[id], reaction }
+  proof step_draws_on_attempted(ledger, step, @attempted)
+  @attempted = proof_only(@attempted + attempted_in(reaction))
   @ledger = proof_only(ledger.after(step))
   proof {
     step_extends(ledger, step)
@@ -184,6 +190,7 @@ pub spec fn Network.has_handled(
   if id >= earlier.panels.size or @panels.size != earlier.panels.size { return false }
   Step { before: earlier.panels[id], event, after: @panels[id], reaction }.is_diligent()
     and every other, panel in @panels { other == id or panel == earlier.panels[other] }
+    and @attempted == earlier.attempted + attempted_in(reaction)
 }
 
 pub spec fn Network.sent_by(self, from: PanelId, reaction: Reaction) -> [Envelope] {

@@ -80,6 +80,7 @@ proof fn leader_decides(
   spec paused = start.in_flight.size
   claim is_quiet(now) and keeps_setup(now, start, paused)
   claim is_local(now, paused, leader) and spares_others(now, start, leader)
+  claim now.attempted == start.attempted + if is_entitled(start, leader) { [change] } else { [] }
   claim if is_entitled(start, leader) {
     reaction.message is some(:attempt(attempt))
       and is_attempt_at(attempt, start, leader, change)

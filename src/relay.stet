@@ -24,6 +24,8 @@ pub fn enter(edit network: Network, leader: PanelId, change: Setting, until: Sta
   claim network.follows(old network)
   claim is_quiet(network) and keeps_setup(network, old network, old network.in_flight.size)
   claim spares_others(network, old network, leader)
+  claim network.attempted
+    == old network.attempted + if is_entitled(old network, leader) { [change] } else { [] }
   claim if is_entitled(old network, leader) {
     is_granted(network, old network, leader, change, until)
   } else {
@@ -60,7 +62,7 @@ pub fn resume(edit network: Network) -> Story {
   claim terminates
   claim network.follows(old network)
   claim is_quiet(network) and network.in_flight.is_empty()
-  claim network.wiring == old network.wiring
+  claim network.wiring == old network.wiring and network.attempted == old network.attempted
   claim completes_attempts(network, old network)
 
   var story = Story.new()
@@ -71,6 +73,7 @@ pub fn resume(edit network: Network) -> Story {
     invariant network.follows(old network)
     invariant is_quiet(network) and network.in_flight.is_empty()
     invariant network.memories() == delivered.memories()
+      and network.attempted == delivered.attempted
 
     if network.time_out(leader).notice is some(notice) { story.add(leader, notice) }
   }
@@ -111,6 +114,7 @@ fn deliver_until(edit network: Network, paused: Size, until: Stage?, edit story:
   claim terminates
   claim network.follows(old network)
   claim is_quiet(network) and keeps_setup(network, old network, paused)
+  claim network.attempted == old network.attempted
   claim keeps_attempts_going(network, old network, paused)
   claim until is not none or network.in_flight.size == paused
   claim if old network.in_flight.size == paused {
@@ -124,6 +128,7 @@ fn deliver_until(edit network: Network, paused: Size, until: Stage?, edit story:
   while network.in_flight.get(paused) is some(envelope) {
     invariant network.follows(old network)
     invariant is_quiet(network) and keeps_setup(network, old network, paused)
+    invariant network.attempted == old network.attempted
     invariant keeps_attempts_going(network, old network, paused)
     invariant if old network.in_flight.size == paused {
       network.panels == old network.panels and network.in_flight.size == paused
@@ -186,6 +191,7 @@ spec fn has_relayed(now: Network, was: Network, paused: Size, reaction: Reaction
   queue = waiting(was, paused)
   next = queue.first() else return false
   keeps_setup(now, was, paused)
+    and now.attempted == was.attempted
     and if was.wiring.reaches(next.from, next.to) {
       now.has_handled(was, next.to, :heard(next.from, next.message), reaction)
         and waiting(now, paused) == queue[1..] + was.sent_by(next.to, reaction)

@@ -1,10 +1,10 @@
 // Carries out a script's instructions on a network, and says what came of each.
-part effects
+part effects, runs
 
 import ./explain { attempt_name, timetable_text, verdict_lines }
 import ./group { Group, PanelId }
 import ./memory { Session }
-import ./network { Network }
+import ./network { Network, holds_only_attempted }
 import ./relay {
   completes_attempts, is_entitled, is_granted, is_paused, is_quiet, is_refused,
   nothing_left_to_deliver, stays_under_way, waiting,
@@ -25,6 +25,7 @@ pub fn Simulation.run(edit self, instruction: Instruction) -> List<Text> {
   claim terminates
   claim @network.follows(old @network)
   claim has_effect(instruction, old @network, @network)
+  claim @network.attempted == old @network.attempted + allowed_by(instruction, old @network)
   claim rewires(instruction, old @network.wiring, @network.wiring)
   claim spares_paused_changes(instruction, old @network, @network)
 
@@ -66,6 +67,7 @@ fn Simulation.explain_panels(self) -> List<Text> {
 
 fn Simulation.switch_off(edit self, group: Group) {
   claim @network.follows(old @network) and keeps_disks(@network, old @network)
+  claim @network.attempted == old @network.attempted
   claim rewires(:off(group), old @network.wiring, @network.wiring)
   claim spares_paused_changes(:off(group), old @network, @network)
 
@@ -74,6 +76,7 @@ fn Simulation.switch_off(edit self, group: Group) {
     invariant is_quiet(@network) and @network.follows(was) and keeps_disks(@network, was)
     invariant @network.in_flight.items() == was.in_flight.items()
     invariant every id, each in @network.panels { group.has(id) or each == was.panels[id] }
+    invariant @network.attempted == was.attempted
     invariant @network.wiring.has_links_of(was.wiring)
     invariant every id: PanelId {
       @network.wiring.is_on(id) == (was.wiring.is_on(id) and not group.members[..done].has(id))
@@ -89,12 +92,14 @@ fn Simulation.switch_on(edit self, group: Group) {
   claim @network.follows(old @network)
   claim @network.panels == old @network.panels
     and @network.in_flight.items() == (old @network).in_flight.items()
+  claim @network.attempted == old @network.attempted
   claim rewires(:on(group), old @network.wiring, @network.wiring)
 
   spec was = @network
   for done, panel in group.members {
     invariant is_quiet(@network) and @network.follows(was)
     invariant @network.panels == was.panels and @network.in_flight.items() == was.in_flight.items()
+    invariant @network.attempted == was.attempted
     invariant @network.wiring.has_links_of(was.wiring)
     invariant every id: PanelId {
       @network.wiring.is_on(id) == (was.wiring.is_on(id) or group.members[..done].has(id))
@@ -106,6 +111,8 @@ fn Simulation.switch_on(edit self, group: Group) {
 
 fn Simulation.change(edit self, leader: PanelId, setting: Setting, until: Stage?) -> List<Text> {
   claim @network.follows(old @network) and @network.wiring == old @network.wiring
+  claim @network.attempted
+    == old @network.attempted + allowed_by(:change(leader, setting, until), old @network)
   claim has_effect(:change(leader, setting, until), old @network, @network)
   claim spares_paused_changes(:change(leader, setting, until), old @network, @network)
 
@@ -125,6 +132,7 @@ fn Simulation.change(edit self, leader: PanelId, setting: Setting, until: Stage?
 
 fn Simulation.resume(edit self) -> List<Text> {
   claim @network.follows(old @network) and @network.wiring == old @network.wiring
+  claim @network.attempted == old @network.attempted
   claim completes_attempts(@network, old @network)
 
   if @network.in_flight.is_empty() {

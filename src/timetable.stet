@@ -17,6 +17,8 @@ pub type Timetable {
 
 // Each change replaces the setting for its own time of day, and leaves the others.
 pub spec fn settings_after(history: [Setting]) -> [Setting] {
+  claim every setting in result { history.has(setting) }
+
   change = history.last() else return []
   before = settings_after(history[..history.size - 1])
   before.filter(setting => setting.from < change.from)
@@ -45,4 +47,16 @@ pub fn Timetable.with_change(self, change: Setting) -> Timetable {
 // It's the earlier timetable, or comes from it by further changes.
 pub spec fn Timetable.builds_on(self, earlier: Timetable) -> Bool {
   earlier.history.is_prefix_of(@history)
+}
+
+// No change is in its history more often than it's among these.
+pub spec fn Timetable.is_made_from(self, changes: [Setting]) -> Bool {
+  every change: Setting { @history.count_of(change) <= changes.count_of(change) }
+}
+
+pub proof fn settings_were_entered(timetable: Timetable, changes: [Setting]) {
+  require timetable.is_made_from(changes)
+  claim every setting in timetable.settings { changes.has(setting) }
+
+  prove every setting in timetable.settings { timetable.history.count_of(setting) > 0 }
 }
