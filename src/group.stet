@@ -59,6 +59,17 @@ pub spec fn Group.satisfies(self, earlier: Group) -> Bool {
   twice_present > earlier.members.size or (twice_present == earlier.members.size and has_top)
 }
 
+// A group that has the top-ranked panel can lose any other one.
+pub proof fn survives_one_loss(earlier: Group, rest: Group, lost: PanelId) {
+  require earlier.has(0), lost != 0
+  require every panel in earlier.members { panel == lost or rest.has(panel) }
+  claim rest.satisfies(earlier)
+
+  prove earlier.members.count(panel => panel == lost) <= 1
+  prove earlier.members.count(panel => not rest.members.has(panel)) <= 1
+  prove earlier.members.count(panel => rest.members.has(panel)) >= 1
+}
+
 pub proof fn same_members(a: Group, b: Group) {
   require every panel: PanelId { a.has(panel) == b.has(panel) }
   claim a == b

@@ -18,3 +18,76 @@ pub fn refused_changes_never_take_effect(roster: Roster, script: [Instruction]) 
   proof holds_only_attempted(simulation.network)
   proof_only(simulation.network.holds_only(allowed))
 }
+
+// The buildings go dark one by one, in any order that spares the top-ranked panel, and a change is
+// entered there after each outage. Every change is committed by all the panels that still have
+// power.
+pub fn changes_go_on_as_panels_go_dark(
+  roster: Roster,
+  outages: [(PanelId, Setting)],
+) -> ProofOnly<Bool> {
+  require not roster.names.is_empty(), outages.all(((panel, _)) => 0 < panel < roster.names.size)
+  claim result
+
+  var simulation = Simulation.new(roster)
+  spec var are_all_committed = true
+  for (panel, change) in outages {
+    invariant are_all_committed and is_in_step(simulation.network)
+
+    spec before = simulation.network
+    outage = Instruction.off(Group.of([panel]))
+    _ = simulation.run(outage)
+    spec after = simulation.network
+    proof one_outage_leaves_it_entitled(before, after, outage, panel)
+    _ = simulation.run(:change(0, change, none))
+    proof change_brings_it_in_step(after, simulation.network, change)
+    spec are_all_committed =
+      are_all_committed and all_have_committed(simulation.network, after, change)
+  }
+
+  proof_only(are_all_committed)
+}
+
+// Every panel with power now has a newer timetable, with the change in it.
+pub spec fn all_have_committed(now: Network, was: Network, change: Setting) -> Bool {
+  now.panels.size == was.panels.size and every id, panel in now.panels {
+    timetable = panel.memory.committed.timetable
+    not now.wiring.is_on(id)
+      or (timetable.settings.has(change)
+        and timetable.version > was.panels[id].memory.committed.timetable.version)
+  }
+}
+
+// The panels with power are all linked, include the top-ranked one, and made the last change.
+spec fn is_in_step(network: Network) -> Bool {
+  some(top) = network.panels.first() else return false
+  last = top.memory.committed
+  network.wiring.is_on(0)
+    and is_complete(last, network.memories())
+    and every id: PanelId { last.group.has(id) == network.wiring.is_on(id) }
+    and every id in 0..network.panels.size { network.wiring.links(0, id) }
+}
+
+proof fn one_outage_leaves_it_entitled(
+  was: Network,
+  now: Network,
+  outage: Instruction,
+  panel: PanelId,
+) {
+  require is_in_step(was), panel != 0
+  require outage is :off(dark) and every id in dark.members { id == panel }
+  require keeps_disks(now, was), rewires(outage, was.wiring, now.wiring)
+  claim is_entitled(now, 0)
+
+  last = was.panels[0].memory.committed
+  survives_one_loss(last.group, now.group_of(0), panel)
+  prove every id in now.group_of(0).members {
+    now.memories()[id].committed == last and now.memories()[id].has_nothing_after(last.round)
+  }
+}
+
+proof fn change_brings_it_in_step(was: Network, now: Network, change: Setting) {
+  require was.wiring.is_on(0), every id in 0..was.panels.size { was.wiring.links(0, id) }
+  require is_granted(now, was, 0, change, none), now.wiring == was.wiring
+  claim is_in_step(now) and all_have_committed(now, was, change)
+}
