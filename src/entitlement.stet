@@ -95,3 +95,32 @@ proof fn entitled_is_allowed(memories: [Memory], reports: [Report], verdict: Ver
     every id in group.members { not resolves(id, memories[id], attempt) }
   }
 }
+
+// No run can lock the panels out for good: all of them together may always make a change.
+pub proof fn everyone_is_entitled(network: Network) {
+  require not network.panels.is_empty()
+  claim may_change(network.everyone, network.memories())
+
+  prove every panel in network.panels { network.ledger.backs(panel.memory) }
+  prove every session: Session {
+    if network.ledger.is_proposed(session) { network.everyone.satisfies(session.group) }
+  } by {
+    everyone_satisfies(network, session)
+  }
+}
+
+proof fn everyone_satisfies(network: Network, session: Session) {
+  require not network.panels.is_empty(), network.ledger.is_proposed(session)
+  claim network.everyone.satisfies(session.group)
+
+  prove network.everyone.has(0)
+
+  if session != network.ledger.installed {
+    prove network.ledger.justifies(network.ledger.proposals[session.round])
+  }
+
+  prove not session.group.members.is_empty()
+  prove every id in session.group.members { network.everyone.has(id) }
+  prove session.group.members.count(id => network.everyone.members.has(id))
+    == session.group.members.size
+}

@@ -100,6 +100,60 @@ proof fn inquiry_goes_on(inquiry: Inquiry, was: Network, now: Network, reaction:
   claim now.panels[inquiry.leader].promised.number > was.panels[inquiry.leader].promised.number
     or (now.panels[inquiry.leader].promised == was.panels[inquiry.leader].promised
       and workload(inquiry.queue(now)) < workload(inquiry.queue(was)))
+
+  some(before) = gathering_at(was, inquiry.leader) else return
+  next = inquiry.queue(was)[0]
+  prove inquiry.expects(was, before.round, next)
+  prove gathering_at(now, inquiry.leader) is not none
+  some(after) = gathering_at(now, inquiry.leader) else return
+  prove before.round <= after.round and after.round == now.panels[inquiry.leader].promised
+  prove has_only_asked(now, inquiry.start, inquiry.leader)
+  prove every id, panel in now.panels {
+    panel.promised == was.panels[id].promised or panel.promised <= after.round
+  }
+
+  prove every report in after.reports { inquiry.is_current(now, after.round, report) }
+  prove every envelope in inquiry.queue(now) { inquiry.expects(now, after.round, envelope) }
+  prove every id in 0..now.panels.size {
+    if inquiry.reaches(id) { will_hear(after, inquiry.queue(now), id) }
+  } by {
+    answer_stays_on_its_way(inquiry, was, now, reaction, id)
+  }
+}
+
+proof fn answer_stays_on_its_way(
+  inquiry: Inquiry,
+  was: Network,
+  now: Network,
+  reaction: Reaction,
+  id: PanelId,
+) {
+  require inquiry.is_open(was), has_relayed(now, was, inquiry.start.in_flight.size, reaction)
+  require inquiry.reaches(id)
+  claim gathering_at(now, inquiry.leader) is some(after)
+    and will_hear(after, inquiry.queue(now), id)
+
+  some(before) = gathering_at(was, inquiry.leader) else return
+  (queue, next) = (inquiry.queue(was), inquiry.queue(was)[0])
+  prove inquiry.expects(was, before.round, next) and will_hear(before, queue, id)
+  if not was.wiring.reaches(next.from, next.to) {
+    prove will_hear(before, queue[1..], id)
+    return
+  }
+
+  sent = was.sent_by(next.to, reaction)
+  some(after) = gathering_at(now, inquiry.leader) else return
+  if after.round != before.round {
+    // It has asked everyone again.
+    prove was.everyone.has(id)
+    prove sent.has(Envelope { from: inquiry.leader, to: id, message: :ask(after.round) })
+  } else if not is_exchange_with(id, before.round, next) {
+    prove will_hear(after, queue[1..], id)
+  } else if next.message is :ask(_) {
+    prove sent.size == 1 and is_exchange_with(id, after.round, sent[0])
+  } else {
+    prove after.reports.last()?.from == id
+  }
 }
 
 proof fn inquiry_ends(inquiry: Inquiry, now: Network) {

@@ -28,6 +28,8 @@ pub type Network {
   claim @wiring.panel_count() == @panels.size
   claim every id: PanelId { @everyone.has(id) == (id < @panels.size) }
   claim @ledger.is_valid()
+  claim @ledger.installed.group == @everyone
+    and every id, _ in @ledger.promises { id < @panels.size }
   claim draws_only_on(@ledger, @attempted)
   claim every id, panel in @panels { panel.id == id and @ledger.describes(panel) }
   claim every envelope in @in_flight { @ledger.vouches_for(envelope.from, envelope.message) }

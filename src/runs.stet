@@ -19,6 +19,39 @@ pub fn refused_changes_never_take_effect(roster: Roster, script: [Instruction]) 
   proof_only(simulation.network.holds_only(allowed))
 }
 
+// After any script, once every panel has power and every link is repaired, they all commit the next
+// change, wherever it's entered.
+pub fn a_full_repair_always_helps(
+  roster: Roster,
+  script: [Instruction],
+  leader: PanelId,
+  change: Setting,
+) -> ProofOnly<Bool> {
+  require leader < roster.names.size
+  claim result
+
+  var simulation = Simulation.new(roster)
+  for instruction in script {
+    invariant simulation.network.panels.size == roster.names.size
+
+    _ = simulation.run(instruction)
+  }
+
+  _ = simulation.run(:on(simulation.network.everyone))
+  _ = simulation.run(:join)
+  spec repaired = simulation.network
+  proof {
+    same_members(repaired.group_of(leader), repaired.everyone)
+    everyone_is_entitled(repaired)
+  }
+
+  _ = simulation.run(:change(leader, change, none))
+  proof_only(
+    all_have_committed(simulation.network, repaired, change)
+      and every id in 0..roster.names.size { simulation.network.wiring.is_on(id) }
+  )
+}
+
 // The buildings go dark one by one, in any order that spares the top-ranked panel, and a change is
 // entered there after each outage. Every change is committed by all the panels that still have
 // power.

@@ -2,9 +2,9 @@
 part effects, runs
 
 import ./explain { attempt_name, timetable_text, verdict_lines }
-import ./group { Group, PanelId, survives_one_loss }
+import ./group { Group, PanelId, same_members, survives_one_loss }
 import ./memory { Session }
-import ./network { Network, holds_only_attempted }
+import ./network { Network, everyone_is_entitled, holds_only_attempted }
 import ./relay {
   completes_attempts, is_complete, is_entitled, is_granted, is_paused, is_quiet, is_refused,
   nothing_left_to_deliver, stays_under_way, waiting,
