@@ -111,3 +111,35 @@ test "through any faults there's one line of timetables, and a full repair reviv
   expect final.settings.has(last_change) and network.versions().all(each => each == final.version)
   for _, (_, settings) in commits { expect settings.all(setting => final.settings.has(setting)) }
 }
+
+fn Network.deliver_shuffled(edit self, edit rng: random.Rng) {
+  while not @in_flight.is_empty() {
+    at = rng.below(@in_flight.size)
+    _ = @deliver(at)
+    if rng.chance(0.8) { @discard(at) }
+  }
+}
+
+// The proof of this only covers messages that arrive once and in order, as a script's do.
+test "a change goes as its verdict says, though messages are shuffled and repeated" (seed: u64) {
+  var rng = random.new(seed)
+  var network = Network.new(rng.between(2, 6))
+  for step in 0..rng.below(400) { network.disturb(edit rng, step) }
+  for panel in 0..network.panels.size { _ = network.time_out(panel) }
+  network.deliver_shuffled(edit rng)
+
+  for verdict in network.verdicts() {
+    members = verdict.group.members
+    leader = members[rng.below(members.size)]
+    var expected = network.versions()
+    if verdict.allows_change() {
+      for member in members { expected[member] = verdict.newest().timetable.version + 1 }
+    }
+
+    _ = network.request(leader, night)
+    network.deliver_shuffled(edit rng)
+    _ = network.time_out(leader)
+    network.deliver_shuffled(edit rng)
+    expect network.versions() == expected
+  }
+}

@@ -20,6 +20,9 @@ test parse {
 
 test complaint {
   "off"                  => "expected `off PANEL...`"
+  "on"                   => "expected `on PANEL...`"
+  "change A 06:00"       => "expected `change PANEL HH:MM DEGREES [until attempt|commit]`"
+  "change A 24:00 20"    => "`24:00` isn't a time from 00:00 to 23:59"
   "on D"                 => "there's no panel called `D`"
   "split"                => "expected `split PANEL... [| PANEL...]...`"
   "split A |"            => "expected `split PANEL... [| PANEL...]...`"
