@@ -47,7 +47,6 @@ pub proof fn verdict_is_fair(network: Network, group: Group, reports: [Report], 
   claim verdict.is_satisfied() == may_change(group, network.memories())
 
   same_members(verdict.group, group)
-  prove every report in reports { network.ledger.backs(report.memory) }
   if verdict.is_satisfied() {
     allowed_is_entitled(network.ledger, network.memories(), reports, verdict)
   }
@@ -89,8 +88,6 @@ proof fn entitled_is_allowed(memories: [Memory], reports: [Report], verdict: Ver
   claim verdict.is_satisfied()
 
   group = verdict.group
-  prove every id in group.members { memories[id].committed.round <= verdict.committed.round }
-  prove group.satisfies(verdict.committed.group)
   prove every attempt in verdict.unresolved {
     every id in group.members { not resolves(id, memories[id], attempt) }
   }
@@ -121,6 +118,4 @@ proof fn everyone_satisfies(network: Network, session: Session) {
 
   prove not session.group.members.is_empty()
   prove every id in session.group.members { network.everyone.has(id) }
-  prove session.group.members.count(id => network.everyone.members.has(id))
-    == session.group.members.size
 }

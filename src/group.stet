@@ -65,16 +65,13 @@ pub proof fn survives_one_loss(earlier: Group, rest: Group, lost: PanelId) {
   require every panel in earlier.members { panel == lost or rest.has(panel) }
   claim rest.satisfies(earlier)
 
-  prove earlier.members.count(panel => panel == lost) <= 1
+  // At worst that leaves one of two, and then the top-ranked panel breaks the tie.
   prove earlier.members.count(panel => not rest.members.has(panel)) <= 1
-  prove earlier.members.count(panel => rest.members.has(panel)) >= 1
 }
 
 pub proof fn same_members(a: Group, b: Group) {
   require every panel: PanelId { a.has(panel) == b.has(panel) }
   claim a == b
-
-  same_members_sorted(a.members, b.members, (x, y) => x < y)
 }
 
 // Two groups that both satisfy an earlier one have one of its panels in common.

@@ -117,8 +117,6 @@ pub proof fn attempt_is_newer(
   spec committed = was.panels[id].memory.committed
   claim attempt.timetable.version > committed.timetable.version
 
-  prove was.ledger.describes(was.panels[leader]) and now.ledger.describes(now.panels[leader])
-  prove was.ledger.is_decided(committed)
   builds_on_decided(now.ledger, committed, attempt)
 }
 

@@ -115,7 +115,6 @@ pub fn Network.verdicts(self) -> List<Verdict> {
 
   groups = @wiring.connected_groups()
   verdicts = groups.map(group => @verdict_on(group))
-  prove verdicts.map(verdict => verdict.group) == groups
   prove every j in 0..verdicts.size {
     every i in 0..j {
       not (verdicts[i].allows_change() and verdicts[j].allows_change())

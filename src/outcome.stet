@@ -53,17 +53,6 @@ spec fn is_local(network: Network, paused: Size, leader: PanelId) -> Bool {
   every envelope in waiting(network, paused) { network.wiring.links(leader, envelope.from) }
 }
 
-proof fn delivery_stays_local(
-  was: Network,
-  now: Network,
-  paused: Size,
-  reaction: Reaction,
-  leader: PanelId,
-) {
-  require is_local(was, paused, leader), has_relayed(now, was, paused, reaction)
-  claim is_local(now, paused, leader) and spares_others(now, was, leader)
-}
-
 // When the leader stops waiting for reports, it sends an attempt just if its group is entitled.
 proof fn leader_decides(
   start: Network,

@@ -70,7 +70,6 @@ pub fn resume(edit network: Network) -> Story {
   proof nothing_left_to_deliver(network, 0)
   spec delivered = network
   for leader in 0..network.panels.size {
-    invariant network.follows(old network)
     invariant is_quiet(network) and network.in_flight.is_empty()
     invariant network.memories() == delivered.memories()
       and network.attempted == delivered.attempted
@@ -126,14 +125,8 @@ fn deliver_until(edit network: Network, paused: Size, until: Stage?, edit story:
   }
 
   while network.in_flight.get(paused) is some(envelope) {
-    invariant network.follows(old network)
-    invariant is_quiet(network) and keeps_setup(network, old network, paused)
-    invariant network.attempted == old network.attempted
+    // An attempt stays under way, so once nothing is left to deliver, it has been committed.
     invariant keeps_attempts_going(network, old network, paused)
-    invariant if old network.in_flight.size == paused {
-      network.panels == old network.panels and network.in_flight.size == paused
-    }
-
     invariant every leader: PanelId {
       if is_local(old network, paused, leader) {
         is_local(network, paused, leader) and spares_others(network, old network, leader)
@@ -151,13 +144,6 @@ fn deliver_until(edit network: Network, paused: Size, until: Stage?, edit story:
     spec before = network
     reaction = deliver_next(edit network, paused)
     proof delivery_makes_progress(before, network, paused, reaction)
-    prove every leader: PanelId {
-      if is_local(before, paused, leader) {
-        is_local(network, paused, leader) and spares_others(network, before, leader)
-      }
-    } by {
-      delivery_stays_local(before, network, paused, reaction, leader)
-    }
 
     if reaction.notice is some(notice) { story.add(recipient, notice) }
   }

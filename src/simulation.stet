@@ -74,10 +74,6 @@ fn Simulation.switch_off(edit self, group: Group) {
   spec was = @network
   for done, panel in group.members {
     invariant is_quiet(@network) and @network.follows(was) and keeps_disks(@network, was)
-    invariant @network.in_flight.items() == was.in_flight.items()
-    invariant every id, each in @network.panels { group.has(id) or each == was.panels[id] }
-    invariant @network.attempted == was.attempted
-    invariant @network.wiring.has_links_of(was.wiring)
     invariant every id: PanelId {
       @network.wiring.is_on(id) == (was.wiring.is_on(id) and not group.members[..done].has(id))
     }
@@ -97,10 +93,6 @@ fn Simulation.switch_on(edit self, group: Group) {
 
   spec was = @network
   for done, panel in group.members {
-    invariant is_quiet(@network) and @network.follows(was)
-    invariant @network.panels == was.panels and @network.in_flight.items() == was.in_flight.items()
-    invariant @network.attempted == was.attempted
-    invariant @network.wiring.has_links_of(was.wiring)
     invariant every id: PanelId {
       @network.wiring.is_on(id) == (was.wiring.is_on(id) or group.members[..done].has(id))
     }

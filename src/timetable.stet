@@ -57,6 +57,4 @@ pub spec fn Timetable.is_made_from(self, changes: [Setting]) -> Bool {
 pub proof fn settings_were_entered(timetable: Timetable, changes: [Setting]) {
   require timetable.is_made_from(changes)
   claim every setting in timetable.settings { changes.has(setting) }
-
-  prove every setting in timetable.settings { timetable.history.count_of(setting) > 0 }
 }

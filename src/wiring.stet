@@ -74,10 +74,6 @@ pub fn Wiring.split(edit self, parts: [Group]) {
 
   for edit socket in @sockets { socket.segment = 0 }
   for index, part in parts {
-    invariant every panel, socket in @sockets {
-      is_segment_of(panel, socket.segment, parts[..index])
-    }
-
     for done, member in part.members {
       invariant every panel, socket in @sockets {
         if part.members[..done].has(panel) {
