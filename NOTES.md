@@ -23,6 +23,8 @@
 6. A group that meets rules 3 and 4 gets its change, if it stays connected and no other change
    competes. So the buildings can go dark one by one, down to the top-ranked panel, and heating
    changes are still accepted.
+7. A refused change never takes effect.
+8. The groups that the command explains are the ones that can hear each other, so no panel is in two.
 
 ## Other rules that a user would notice
 

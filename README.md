@@ -47,14 +47,18 @@ and 2 for a wrong option or a file that can't be read.
 The panel where a change is entered asks the others what they remember, and those that answer are
 its group. If the group may make a change, each member records an *attempt*, and once all of them
 have, they *commit* it. src/panel.stet has those rules, src/verdict.stet decides whether a group may
-go ahead, and src/network.stet carries the messages.
+go ahead, and src/network.stet carries the messages. src/relay.stet delivers them in the order that a
+script calls for.
 
 ## What's proved
 
-These hold for any number of panels, through any power cuts and splits, and however messages are
-lost, delayed, reordered or repeated. They assume, as the simulation does, that a panel's disk
-survives a power cut and that no message is forged or corrupted. src/guarantees.stet states the
-first three, and src/ledger.stet has the argument.
+All of this holds for any number of panels. It assumes, as the simulation does, that a panel's disk
+survives a power cut and that no message is forged or corrupted.
+
+### Whatever happens to the messages
+
+These hold through any power cuts and splits, and however messages are lost, delayed, reordered or
+repeated. src/guarantees.stet states the first three, and src/ledger.stet has the argument.
 
 - Two separated groups never both commit a next timetable. Committed timetables with the same number,
   on any panels and at any times, come from the same change by the same group.
@@ -66,12 +70,42 @@ first three, and src/ledger.stet has the argument.
   earlier group, or exactly half with its top-ranked panel. The attempt adds the leader's change to
   the newest of those timetables.
 - A power cut leaves a panel's timetable, attempts and promise as they were.
+- The groups that the command explains are just those that can hear each other. Every panel with
+  power is in exactly one, and at most one of them may make changes (`Network.verdicts`).
+
+### For any script
+
+In a script, each message arrives once and in order, unless it's paused, or an outage or a split
+loses it. src/effects.stet states what each instruction does, and src/runs.stet has the last three,
+which are about a whole run.
+
+- A group that may make changes gets its change, at whichever member it's entered. Every member
+  commits a newer timetable that has the change in it. If the group may not, no panel records or
+  commits anything. Both go by the same rule as the verdict that the command explains.
+- A paused change is committed by its whole group on `resume`, if the members are connected then, and
+  none has lost power or been linked to a panel where another change was entered meanwhile.
+- `off`, `on`, `split` and `join` change the power and the links as they say, and alter no panel's
+  timetable, attempts or promise. That a `split` names no panel twice is left to the script's reader.
+- No instruction runs forever, however often a leader has to ask again.
+- A refused change never takes effect. No panel ever holds a change more times than it was entered
+  in a group that was allowed to make it.
+- If the buildings go dark one by one, in any order that spares the top-ranked panel, and a change is
+  entered there after each outage, then every panel with power commits every change.
+- After any script, restoring all power and links lets the next change through.
+
+### Where the proofs stop
+
+They begin at an instruction that has been read, and end at the verdicts and at what the panels
+remember. They don't rule out a panic: running out of memory, or an index or a counter that's out of
+range. The indexes and counters that aren't proved to be in range are checked at run time.
 
 ## What's only tested
 
-- That an allowed change goes on to be committed, down to a single panel, and that a full repair
-  lets changes go through again. The tests use random faults, and several leaders at once.
-- Reading scripts, working out which panels are connected, pausing and resuming, and the wording of
-  the explanations. Random scripts are compared with a plain model of the spec.
-
-Indexes and counters that aren't proved to be in range are checked at run time.
+- That an allowed change is committed when its messages are reordered or repeated, and that just one
+  wins when several leaders ask at once. These tests use random faults.
+- Reading scripts, and the exit codes.
+- The words of each answer, including "may", "may not" and "refused", and the reasons and counts.
+  Random scripts are compared line by line with a plain model of the spec, in src/model.tests. They
+  have up to six panels, splits of many parts, several paused changes at once, and leaders that lose
+  and regain power during a pause.
+- What exactly becomes of a paused change that is interrupted or overtaken, by the same comparison.
