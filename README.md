@@ -96,8 +96,9 @@ which are about a whole run.
 ### Where the proofs stop
 
 They begin at an instruction that has been read, and end at the verdicts and at what the panels
-remember. They don't rule out a panic: running out of memory, or an index or a counter that's out of
-range. The indexes and counters that aren't proved to be in range are checked at run time.
+remember. Printing those is only tested. They don't rule out a panic: running out of memory, or an
+index or a counter that's out of range. Those that aren't proved to be in range are checked at run
+time.
 
 ## What's only tested
 
