@@ -101,6 +101,19 @@ test "a mistake stops the script, after what came before it" with scenarios {
   })
 }
 
+test "a name with a # is a mistake, and doesn't take the later panels with it" with scenarios {
+  with_tool(() => {
+    expect run_command("", input: "panels Alder Birch Annex#1 Annex#2 Cedar\n") == CommandResult {
+      exit_code: 1,
+      stderr: "majority: line 1: `Annex#1` can't be a name, since it has a comma, a bar, a # or a control character\n",
+    }
+
+    result = run_command("", input: "panels Annex Annex2\noff Annex#2\n")
+    expect result.exit_code == 1
+    expect result.stderr == "majority: line 2: there's no panel called `Annex#2`\n"
+  })
+}
+
 test "an empty script, a missing one, and help" with scenarios {
   with_tool(() => {
     expect run_command("", input: "# nothing\n") == CommandResult {
