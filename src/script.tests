@@ -33,6 +33,26 @@ test complaint {
   "change A 06:00 18.25" => "`18.25` isn't a temperature such as 21 or 18.5"
 }
 
+type Piece = letter | hash | bar | space
+
+test "a line's words come whole, up to the first that begins with a #" (pieces: List<Piece>) {
+  var line = "", words = List<Text>(), is_in_word = false
+  for piece in pieces {
+    char = ["a", "#", "|", " "][Int(piece)]
+    line.add(char)
+    if piece is :letter | :hash and is_in_word {
+      words[words.size - 1].add(char)
+    } else if piece is not :space {
+      words.push(char)
+    }
+
+    is_in_word = piece is :letter | :hash
+  }
+
+  comment = words.find_where(word => word.starts_with("#")) else words.size
+  expect words_of(line) == words[..comment]
+}
+
 test "a change pauses only at a stage" {
   ending = each("until", "until dawn", "before commit", "until commit now")
   expect parse("change A 06:00 20 {ending}") fails :usage(_)
