@@ -39,8 +39,10 @@ With no file it reads standard input, and answers each line as you type it.
 | `resume` | Delivers the paused messages where they can still arrive, and loses the rest. |
 | `status` | Shows each panel's timetable and attempts, and explains each group. |
 
-`#` begins a comment. The exit code is 0 even if changes are refused, 1 for a mistake in the script,
-and 2 for a wrong option or a file that can't be read.
+A word that begins with `#` starts a comment, which runs to the end of the line.
+
+The exit code is 0 even if changes are refused, 1 for a mistake in the script, and 2 for a wrong
+option or a file that can't be read.
 
 ## How it works
 

@@ -7,7 +7,7 @@ import ./simulation { Simulation }
 
 // Simulates heating control panels that use dynamic voting, and explains their decisions.
 //
-// The script has one instruction on each line, and # begins a comment.
+// The script has one instruction on each line. A word that begins with # starts a comment.
 //
 //   panels NAME...                name the panels, highest rank first
 //   off PANEL...                  cut their power

@@ -36,7 +36,7 @@ pub fn Mistake.message(self) -> Text {
     :panels_not_first => "a script begins with `panels NAME...`"
     :panels_again => "the panels have been named already"
     :bad_name(name) =>
-      "`{name}` can't be a name, since it has a comma, a bar or a control character"
+      "`{name}` can't be a name, since it has a comma, a bar, a # or a control character"
     :unknown_panel(name) => "there's no panel called `{name}`"
     :named_twice(name) => "`{name}` is named twice"
     :unknown_instruction(word) => "`{word}` isn't an instruction (see --help)"
@@ -45,11 +45,13 @@ pub fn Mistake.message(self) -> Text {
   }
 }
 
-// The words before any comment. A bar is a word, with or without spaces around it.
+// The words before any comment, which starts at a word that begins with #. A bar is a word, with or
+// without spaces around it.
 pub fn words_of(line: [u8]) -> List<Text> {
   text = line.utf8() else fail Mistake.not_utf8
-  (instruction, _) = text.cut('#')
-  instruction.replace("|", " | ").words().map(word => copy word)
+  var words = text.replace("|", " | ").words().map(word => copy word)
+  if words.find_where(word => word.starts_with("#")) is some(comment) { words.truncate(comment) }
+  words
 }
 
 // Reads a script's first instruction.
@@ -59,7 +61,10 @@ pub fn Roster.parse(words: [Text]) -> Roster {
   if names.is_empty() { fail Mistake.usage("panels NAME...") }
   var ids = Map<Text, PanelId>()
   for id, name in names {
-    if name.chars.any(c => c is ',' | '|' or c.is_unsafe_to_print()) { fail Mistake.bad_name(name) }
+    if name.chars.any(c => c is ',' | '|' | '#' or c.is_unsafe_to_print()) {
+      fail Mistake.bad_name(name)
+    }
+
     if ids.put(name, id) is not none { fail Mistake.named_twice(name) }
   }
 
