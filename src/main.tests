@@ -15,6 +15,12 @@ fn expect_story(script: [u8], story: [u8]) {
   })
 }
 
+// For a script with a mistake on its first line.
+fn expect_mistake(script: Str, message: Str) {
+  expect run_command("", input: script)
+    == CommandResult { exit_code: 1, stderr: "majority: line 1: {message}\n" }
+}
+
 // What the last instruction prints, for a script whose lines are divided by semicolons.
 fn last_answer(script: Str) -> List<Text> {
   result = run_command("", input: script.replace(";", "\n"))
@@ -111,6 +117,29 @@ test "a name with a # is a mistake, and doesn't take the later panels with it" w
     result = run_command("", input: "panels Annex Annex2\noff Annex#2\n")
     expect result.exit_code == 1
     expect result.stderr == "majority: line 2: there's no panel called `Annex#2`\n"
+  })
+}
+
+test "a character that can't be seen neither merges two panels nor adds one" with scenarios {
+  with_tool(() => {
+    expect_mistake(
+      "panels A\u{a0}B C\noff C\n",
+      "`A\u{a0}B` can't be a name, since it has the blank character U+00A0",
+    )
+
+    expect_mistake(
+      "panels A B \u{200b} C\nsplit A\n",
+      "`\u{200b}` can't be a name, since it has the blank character U+200B",
+    )
+  })
+}
+
+test "lines that end in a carriage return alone aren't read as one line" with scenarios {
+  with_tool(() => {
+    message = "the line has a carriage return inside it, and only a line feed ends a line"
+    expect_mistake("panels A B\rstatus\r", message)
+    expect_mistake("panels A B  # two\roff A\r", message)
+    expect last_answer("panels A B\r\noff A\r\r\noff B\r") == ["No panel has power."]
   })
 }
 
