@@ -1,3 +1,5 @@
+import unicode
+
 fn parse(line: Str) -> Instruction {
   Instruction.parse(words_of(line), Roster.parse(words_of("panels A B Č")))
 }
@@ -71,4 +73,35 @@ test "the panels come first, and have distinct, printable names" {
     _
   )
   expect words_of([0xff]) fails :not_utf8
+}
+
+// The panels that the line sets up, or none if it's a mistake.
+fn panels_in(line: Str) -> List<Text>? {
+  roster = Roster.parse(words_of(line)) catch _ { return none }
+  roster.names
+}
+
+// The words after `panels` that someone would see on this line of the screen.
+fn visible_names(line: Str) -> List<Text> {
+  (first_line, _) = line.cut('\r')
+  words = unicode.words(first_line)[1..].map(word => copy word)
+  words.filter(word => word.chars.any(c => not unicode.is_default_ignorable(c)))
+}
+
+test "with any character, the panels are the ones that can be seen, or it's a mistake" {
+  set_time_limit(120s)
+  for code in 0..=0x10ffff {
+    char = Char.of(u32(code)) else continue
+    if char is '\n' | '#' { continue }  // These end the line, or may start its comment.
+    for line in ["panels A{char}B C", "panels A {char} B"] {
+      if panels_in(line) is some(panels) {
+        expect panels == visible_names(line)
+      } else {
+        expect char is ',' | '|'
+          or unicode.is_default_ignorable(char)
+          or unicode.category(char) is :control | :space_separator | :line_separator
+            | :paragraph_separator
+      }
+    }
+  }
 }
