@@ -32,7 +32,9 @@
 - A change replaces the setting for its time of day. It counts as a change even if the temperature is
   the same, so repeating one is a way to shrink or regrow the deciding group.
 - A temperature is in Celsius, with at most one decimal place, and has no range of its own.
-- Names are case-sensitive, and can't have a space, a comma, a bar, a # or a control character.
+- Names are case-sensitive, and can't have a comma, a bar, a #, a control character or any kind of
+  space, such as a no-break one. Nor can a name be all invisible characters.
+- A line ends with LF or CR LF. A carriage return inside a line is a mistake.
 - A `split` replaces the one before it. Links stay cut while a panel is off.
 - A paused message can still arrive after its sender has lost power. A leader sends its attempt and
   its commit to itself too, so those are paused and can be missed like the others.

@@ -1,4 +1,5 @@
 // Reads the lines of a script of outages, repairs and changes.
+import unicode
 import ./group { Group, PanelId }
 import ./timetable { Celsius, MinuteOfDay, Setting }
 
@@ -19,10 +20,12 @@ pub type Instruction =
 
 pub type Mistake =
   | not_utf8
+  | stray_return
   | usage(Text)
   | panels_not_first
   | panels_again
   | bad_name(Text)
+  | blank_in_name(Text, Char)
   | unknown_panel(Text)
   | named_twice(Text)
   | unknown_instruction(Text)
@@ -32,11 +35,16 @@ pub type Mistake =
 pub fn Mistake.message(self) -> Text {
   match self {
     :not_utf8 => "the line isn't UTF-8"
+    :stray_return => "the line has a carriage return inside it, and only a line feed ends a line"
     :usage(form) => "expected `{form}`"
     :panels_not_first => "a script begins with `panels NAME...`"
     :panels_again => "the panels have been named already"
     :bad_name(name) =>
       "`{name}` can't be a name, since it has a comma, a bar, a # or a control character"
+    :blank_in_name(name, blank) => {
+      code = Int(blank).hex(4).upper_ascii()
+      "`{name}` can't be a name, since it has the blank character U+{code}"
+    }
     :unknown_panel(name) => "there's no panel called `{name}`"
     :named_twice(name) => "`{name}` is named twice"
     :unknown_instruction(word) => "`{word}` isn't an instruction (see --help)"
@@ -49,6 +57,7 @@ pub fn Mistake.message(self) -> Text {
 // without spaces around it.
 pub fn words_of(line: [u8]) -> List<Text> {
   text = line.utf8() else fail Mistake.not_utf8
+  if text.trim().has('\r') { fail Mistake.stray_return }
   var words = text.replace("|", " | ").words().map(word => copy word)
   if words.find_where(word => word.starts_with("#")) is some(comment) { words.truncate(comment) }
   words
@@ -65,10 +74,18 @@ pub fn Roster.parse(words: [Text]) -> Roster {
       fail Mistake.bad_name(name)
     }
 
+    if misleading_blank(name) is some(blank) { fail Mistake.blank_in_name(name, blank) }
     if ids.put(name, id) is not none { fail Mistake.named_twice(name) }
   }
 
   Roster { names, ids }
+}
+
+// A space of another kind makes one panel look like two, and an invisible name looks like none.
+// Invisible characters are fine among others, since some languages join their letters with them.
+fn misleading_blank(name: Str) -> Char? {
+  is_invisible = name.chars.all(c => unicode.is_default_ignorable(c))
+  name.chars.first_where(c => is_invisible or c.is_space())
 }
 
 pub fn Instruction.parse(words: [Text], roster: Roster) -> Instruction {

@@ -75,6 +75,10 @@ test "the panels come first, and have distinct, printable names" {
   expect words_of([0xff]) fails :not_utf8
 }
 
+test "a name may have a joiner among its letters" {
+  expect panels_in("panels خانه\u{200c}ها B") == ["خانه\u{200c}ها", "B"]
+}
+
 // The panels that the line sets up, or none if it's a mistake.
 fn panels_in(line: Str) -> List<Text>? {
   roster = Roster.parse(words_of(line)) catch _ { return none }
@@ -88,19 +92,23 @@ fn visible_names(line: Str) -> List<Text> {
   words.filter(word => word.chars.any(c => not unicode.is_default_ignorable(c)))
 }
 
+fn may_be_refused(char: Char) -> Bool {
+  char is ',' | '|'
+    or unicode.is_default_ignorable(char)
+    or unicode.category(char).label is "Cc" | "Zs" | "Zl" | "Zp"  // controls and spaces
+    or 0x10fe80 <= Int(char) <= 0x10feff                          // these stand for invalid bytes
+}
+
 test "with any character, the panels are the ones that can be seen, or it's a mistake" {
   set_time_limit(120s)
   for code in 0..=0x10ffff {
     char = Char.of(u32(code)) else continue
     if char is '\n' | '#' { continue }  // These end the line, or may start its comment.
-    for line in ["panels A{char}B C", "panels A {char} B"] {
+    for line in ["panels Ash{char}Elm Oak", "panels Ash {char} Elm"] {
       if panels_in(line) is some(panels) {
         expect panels == visible_names(line)
       } else {
-        expect char is ',' | '|'
-          or unicode.is_default_ignorable(char)
-          or unicode.category(char) is :control | :space_separator | :line_separator
-            | :paragraph_separator
+        expect may_be_refused(char)
       }
     }
   }
