@@ -4,13 +4,20 @@
 
 - **When is an attempt resolved?** The spec doesn't say. Here it's resolved for a group if a member
   has committed it or a later change, or if a member that it needed never recorded it, since it then
-  can't have succeeded. Any other attempt that a member remembers is unresolved.
+  can't have succeeded. Any other attempt that a member remembers is unresolved, even if its leader
+  is in the group and gave up on it. If leaders kept that on disk, fewer groups would be held back.
 - **What becomes of the change in an unresolved attempt?** It may have been committed elsewhere, so
-  the next change builds on it. A change that was reported as interrupted can therefore still take
-  effect. One that was refused never does.
+  the next change builds on it, or on the newest if there are several. A change whose leader "gave
+  up" can therefore still take effect. One that was refused never does.
+- **Should "failed" be final?** Here it isn't. A panel forgets an attempt only when it commits that
+  change or a later one. So if the panel that never recorded it drops out before the next change, the
+  attempt is unresolved again, and its change can take effect. To make it final, the panels would
+  have to tell each other of the failure, and keep it on disk.
 - **Should a repaired panel catch up by itself?** The spec only speaks of changes. So a panel keeps
   its old timetable, and stays outside the deciding group, until it takes part in the next change.
   Likewise the deciding group only shrinks with a change, and not with an outage alone.
+- **Should a typing mistake at a terminal end the run?** Here any mistake does, once the lines before
+  it have been played, and the simulation is lost. At a terminal it could ask again instead.
 
 ## Rules that must always hold
 
@@ -41,6 +48,3 @@
 - A leader that loses power, or is given another change, abandons the one that it was leading.
 - A panel that has answered a later request declines a paused attempt, even if that request was
   refused.
-- A panel forgets an attempt only when it commits that change or a later one. So an attempt that one
-  group could show to have failed may still bind another group that can't.
-- A mistake in the script ends the run. The lines before it have been played.

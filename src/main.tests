@@ -53,6 +53,37 @@ test "an attempt that a member missed holds nobody back once that member is hear
   })
 }
 
+test "an attempt that has failed can still take effect once its witness is gone" with scenarios {
+  script = "panels A B C; change A 06:00 30 until attempt; off C; resume; on C"
+  with_tool(() => {
+    expect last_answer(script).last()
+      == "  A's attempt at timetable 1 failed, since C never recorded it."
+    expect last_answer("{script}; off C; change A 22:00 16").last()
+      == "A and B committed timetable 2: 06:00 30°C, 22:00 16°C."
+    expect last_answer("{script}; change A 22:00 16").last()
+      == "A, B and C committed timetable 1: 22:00 16°C."
+  })
+}
+
+test "an attempt binds even the leader that gave up on it" with scenarios {
+  script = "panels A B C D E; split D E; change A 06:00 21 until attempt; off C; resume"
+  with_tool(() => {
+    expect last_answer(script).has("A gave up on timetable 1, with no word from C.")
+    expect last_answer("{script}; off B; join")[0] == "A, D and E may not make changes."
+  })
+}
+
+test "a refused change can stop a paused one" with scenarios {
+  script = "panels A B C; change A 06:00 21 until attempt; split C; change C 07:00 5"
+  with_tool(() => {
+    expect last_answer(script).last() == "The change is refused."
+    expect last_answer("{script}; join; resume")[1..3] == [
+      "C declined A's attempt at timetable 1, having answered a later request.",
+      "A gave up on timetable 1, with no word from C.",
+    ]
+  })
+}
+
 test "an attempt or a commit that arrives after a later change does no harm" with scenarios {
   with_tool(() => {
     expect last_answer(
