@@ -42,7 +42,11 @@ With no file it reads standard input, and answers each line as you type it.
 A word that begins with `#` starts a comment, which runs to the end of the line.
 
 The exit code is 0 even if changes are refused, 1 for a mistake in the script, and 2 for a wrong
-option or a file that can't be read.
+option or a file that can't be read. It's 101 if the output can't be written, and 141 for a closed
+pipe.
+
+A few hundred panels take no noticeable time, but the work of a change grows with the cube of their
+number. Shutting off 1,000 one by one, with a change after each, takes about 12 seconds.
 
 ## How it works
 
@@ -51,6 +55,9 @@ its group. If the group may make a change, each member records an *attempt*, and
 have, they *commit* it. src/panel.stet has those rules, src/verdict.stet decides whether a group may
 go ahead, and src/network.stet carries the messages. src/relay.stet delivers them in the order that a
 script calls for.
+
+Only "The change is refused" is final. A change whose leader gave up, or whose attempt failed, can
+still take effect as part of a later one. NOTES.md says when.
 
 ## What's proved
 
@@ -81,13 +88,15 @@ In a script, each message arrives once and in order, unless it's paused, or an o
 loses it. src/effects.stet states what each instruction does, and src/runs.stet has the last three,
 which are about a whole run.
 
-- A group that may make changes gets its change, at whichever member it's entered. Every member
-  commits a newer timetable that has the change in it. If the group may not, no panel records or
-  commits anything. Both go by the same rule as the verdict that the command explains.
+- A group that may make changes gets its change, at whichever member it's entered. Unless it's
+  paused, every member commits a newer timetable that has the change in it. If the group may not, no
+  panel records or commits anything. Both go by the same rule as the verdict that the command
+  explains.
 - A paused change is committed by its whole group on `resume`, if the members are connected then, and
   none has lost power or been linked to a panel where another change was entered meanwhile.
 - `off`, `on`, `split` and `join` change the power and the links as they say, and alter no panel's
-  timetable, attempts or promise. That a `split` names no panel twice is left to the script's reader.
+  timetable, attempts or promise. This assumes that a `split` names no panel twice, which is checked
+  when the line is read.
 - No instruction runs forever, however often a leader has to ask again.
 - A refused change never takes effect. No panel ever holds a change more times than it was entered
   in a group that was allowed to make it.
@@ -106,7 +115,9 @@ time.
 
 - That an allowed change is committed when its messages are reordered or repeated, and that just one
   wins when several leaders ask at once. These tests use random faults.
-- Reading scripts, and the exit codes.
+- That `until` pauses a change, and at the stage that it names. The proofs would also accept a change
+  that was committed at once.
+- Reading scripts, including which panels there are and how they rank, and exit codes 0, 1 and 2.
 - The words of each answer, including "may", "may not" and "refused", and the reasons and counts.
   Random scripts are compared line by line with a plain model of the spec, in src/model.tests. They
   have up to six panels, splits of many parts, several paused changes at once, and leaders that lose
