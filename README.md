@@ -56,8 +56,8 @@ have, they *commit* it. src/panel.stet has those rules, src/verdict.stet decides
 go ahead, and src/network.stet carries the messages. src/relay.stet delivers them in the order that a
 script calls for.
 
-Only "The change is refused" is final. A change whose leader gave up, or whose attempt failed, can
-still take effect as part of a later one. NOTES.md says when.
+"Committed" and "refused" are final. But a change whose leader "gave up", or whose attempt "failed",
+can still take effect as part of a later one. NOTES.md says when.
 
 ## What's proved
 
