@@ -6,7 +6,7 @@ import ./group { PanelId }
 import ./ledger { Proposal }
 import ./memory { Round, Session }
 import ./panel { Event, Gathering, Message, Panel, Reaction }
-import ./timetable { Setting }
+import ./timetable { Change }
 import ./verdict { Report }
 
 pub spec data Step { before: Panel, event: Event, after: Panel, reaction: Reaction }

@@ -24,7 +24,7 @@ pub spec fn Step.ignores(self) -> Bool { @after == @before and @reaction.message
 
 pub spec fn Step.stops(self) -> Bool { @after.task is :idle and @reaction.message is none }
 
-pub spec fn Step.starts(self, change: Setting) -> Bool {
+pub spec fn Step.starts(self, change: Change) -> Bool {
   :gathering(now) = @after.task else return false
   now.change == change
     and now.reports.is_empty()

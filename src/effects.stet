@@ -5,8 +5,8 @@ part of simulation
 // ones. No other instruction, and so no power cut, alters what a panel has on disk.
 pub spec fn has_effect(instruction: Instruction, was: Network, now: Network) -> Bool {
   match instruction {
-    :change(leader, setting, until) => if is_entitled(was, leader) {
-      is_granted(now, was, leader, setting, until)
+    :change(leader, change, until) => if is_entitled(was, leader) {
+      is_granted(now, was, leader, change, until)
     } else {
       is_refused(now, was)
     }
@@ -16,9 +16,9 @@ pub spec fn has_effect(instruction: Instruction, was: Network, now: Network) -> 
 }
 
 // The change that the instruction enters, unless it's refused.
-pub spec fn allowed_by(instruction: Instruction, network: Network) -> [Setting] {
-  :change(leader, setting, _) = instruction else return []
-  if is_entitled(network, leader) { [setting] } else { [] }
+pub spec fn allowed_by(instruction: Instruction, network: Network) -> [Change] {
+  :change(leader, change, _) = instruction else return []
+  if is_entitled(network, leader) { [change] } else { [] }
 }
 
 pub spec fn keeps_disks(now: Network, was: Network) -> Bool {

@@ -28,6 +28,6 @@ test "a refusal shows which attempt the group doesn't satisfy" {
 test "a timetable lists its settings in order of time" {
   late = Setting { from: 22 * 60 + 5, temperature: 16.5 }
   expect timetable_text(Timetable.blank()) == "timetable 0: no heating"
-  expect timetable_text(Timetable.blank().with_change(late).with_change(morning))
+  expect timetable_text(Timetable.blank().with_change(:set(late)).with_change(:set(morning)))
     == "timetable 2: 06:00 21°C, 22:05 16.5°C"
 }

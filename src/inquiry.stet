@@ -5,7 +5,7 @@ part of relay
 
 // The leader has the report of just its group, and none of them has promised a later round.
 // Nothing else has changed, apart from their promises.
-pub spec fn has_gathered(now: Network, start: Network, leader: PanelId, change: Setting) -> Bool {
+pub spec fn has_gathered(now: Network, start: Network, leader: PanelId, change: Change) -> Bool {
   some(gathering) = gathering_at(now, leader) else return false
   group = start.group_of(leader)
   gathering.change == change
@@ -31,7 +31,7 @@ pub spec fn has_only_asked(now: Network, start: Network, leader: PanelId) -> Boo
 }
 
 // No panel began with a promise whose number reaches the ceiling.
-spec data Inquiry { start: Network, leader: PanelId, change: Setting, ceiling: Int }
+spec data Inquiry { start: Network, leader: PanelId, change: Change, ceiling: Int }
 
 spec fn Inquiry.reaches(self, id: PanelId) -> Bool { @start.wiring.reaches(@leader, id) }
 

@@ -10,7 +10,7 @@ import ./ledger {
 }
 import ./memory { Memory, Round, Session }
 import ./panel { Event, Message, Panel, Reaction }
-import ./timetable { Setting, settings_were_entered }
+import ./timetable { Change, settings_were_entered }
 import ./verdict { Report, Verdict }
 import ./wiring { Wiring, are_apart }
 
@@ -22,7 +22,7 @@ pub type Network {
   pub readonly wiring: Wiring,
   pub readonly in_flight: Deque<Envelope>,  // oldest first
   // The change in each attempt that a leader has ever sent. Nothing stores it.
-  pub readonly attempted: ProofOnly<List<Setting>>,
+  pub readonly attempted: ProofOnly<List<Change>>,
   ledger: ProofOnly<Ledger>,
 }
   claim @wiring.panel_count() == @panels.size
@@ -59,7 +59,7 @@ pub fn Network.switch_on(edit self, panel: PanelId) { @wiring.set_power(panel, t
 
 pub fn Network.split(edit self, parts: [Group]) { @wiring.split(parts) }
 
-pub fn Network.request(edit self, leader: PanelId, change: Setting) -> Reaction {
+pub fn Network.request(edit self, leader: PanelId, change: Change) -> Reaction {
   require @wiring.has_power(leader)
   claim @took_step(old self, leader, :requested(change), result)
 

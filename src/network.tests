@@ -1,6 +1,7 @@
 import random
 import ./memory { Round }
 import ./samples { morning, night }
+import ./timetable { Setting }
 
 fn Network.deliver_all(edit self) {
   while not @in_flight.is_empty() {
@@ -9,7 +10,7 @@ fn Network.deliver_all(edit self) {
   }
 }
 
-fn Network.change(edit self, leader: PanelId, change: Setting) {
+fn Network.change(edit self, leader: PanelId, change: Change) {
   _ = @request(leader, change)
   @deliver_all()
   _ = @time_out(leader)
@@ -25,7 +26,7 @@ test "changes go on as the panels go dark one by one, down to the top-ranked one
   var network = Network.new(count)
   for last in reverse 1..count {
     network.switch_off(last)
-    network.change(last - 1, morning)
+    network.change(last - 1, :set(morning))
   }
 
   expect network.versions() == List.filled_by(count, panel => count - 1 - panel)
@@ -34,19 +35,31 @@ test "changes go on as the panels go dark one by one, down to the top-ranked one
 test "the panels that come back first can't outvote the few that carried on" {
   var network = Network.new(5)
   network.split([Group.of([0, 1, 2])])
-  network.change(0, morning)
+  network.change(0, :set(morning))
   network.split([Group.of([0, 1])])
-  network.change(4, night)
+  network.change(4, :set(night))
   expect network.versions() == [1, 1, 1, 0, 0]
 
-  network.change(1, night)
+  network.change(1, :set(night))
   expect network.versions() == [2, 2, 1, 0, 0]
+}
+
+test "a regroup shrinks the deciding group, and brings a repaired panel up to date" {
+  var network = Network.new(3)
+  network.switch_off(2)
+  network.change(0, :set(morning))
+  network.switch_off(1)
+  network.change(0, :regroup)
+  network.switch_on(2)
+  network.change(2, :regroup)
+  expect network.versions() == [3, 1, 3]
+  expect network.panels.all(panel => panel.memory.committed.timetable.settings == [morning])
 }
 
 test "when all the panels lead a change at once, just one is committed" (seed: u64) {
   var rng = random.new(seed), network = Network.new(4)
   for leader in 0..4 {
-    _ = network.request(leader, Setting { ..morning, from: leader })
+    _ = network.request(leader, :set(Setting { ..morning, from: leader }))
   }
 
   for _ in 0..2 {
@@ -64,7 +77,12 @@ test "when all the panels lead a change at once, just one is committed" (seed: u
   expect network.panels.all(panel => panel.memory.committed.timetable.settings == settings)
 }
 
-// Takes one random step. Each change is for a new time of day, so a timetable shows its history.
+// Each setting is for a new time of day, so a timetable shows its history.
+fn random_change(edit rng: random.Rng, step: Size) -> Change {
+  if rng.chance(0.3) { :regroup } else { :set(Setting { ..morning, from: step }) }
+}
+
+// Takes one random step.
 fn Network.disturb(edit self, edit rng: random.Rng, step: Size) {
   panel = rng.below(@panels.size)
   match rng.below(100) {
@@ -72,7 +90,7 @@ fn Network.disturb(edit self, edit rng: random.Rng, step: Size) {
     1..=4 => @switch_on(panel)
     5..=6 => @split([Group.of(@everyone.members.filter(_ => rng.chance(0.4)))])
     7 => _ = @time_out(panel)
-    8 => if @wiring.has_power(panel) { _ = @request(panel, Setting { ..night, from: step }) }
+    8 => if @wiring.has_power(panel) { _ = @request(panel, random_change(edit rng, step)) }
     else => if not @in_flight.is_empty() {
       at = rng.below(@in_flight.size)
       if rng.chance(0.95) { _ = @deliver(at) }
@@ -80,7 +98,7 @@ fn Network.disturb(edit self, edit rng: random.Rng, step: Size) {
     } else if @panels.find_where(each => each.task is not :idle) is some(leader) {
       _ = @time_out(leader)
     } else if @wiring.has_power(panel) {
-      _ = @request(panel, Setting { ..morning, from: step })
+      _ = @request(panel, random_change(edit rng, step))
     }
   }
 }
@@ -106,7 +124,7 @@ test "through any faults there's one line of timetables, and a full repair reviv
   // A leader that was still asking could start a later round, and overtake the last change.
   for panel in 0..network.panels.size { _ = network.time_out(panel) }
   last_change = Setting { ..night, from: 23 * 60 }
-  network.change(rng.below(network.panels.size), last_change)
+  network.change(rng.below(network.panels.size), :set(last_change))
   final = network.panels[0].memory.committed.timetable
   expect final.settings.has(last_change) and network.versions().all(each => each == final.version)
   for _, (_, settings) in commits { expect settings.all(setting => final.settings.has(setting)) }
@@ -136,7 +154,7 @@ test "a change goes as its verdict says, though messages are shuffled and repeat
       for member in members { expected[member] = verdict.newest().timetable.version + 1 }
     }
 
-    _ = network.request(leader, night)
+    _ = network.request(leader, :set(night))
     network.deliver_shuffled(edit rng)
     _ = network.time_out(leader)
     network.deliver_shuffled(edit rng)

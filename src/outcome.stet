@@ -11,7 +11,7 @@ pub spec fn is_granted(
   now: Network,
   start: Network,
   leader: PanelId,
-  change: Setting,
+  change: Change,
   until: Stage?,
 ) -> Bool {
   any attempt: Session {
@@ -25,12 +25,12 @@ pub spec fn is_attempt_at(
   attempt: Session,
   start: Network,
   leader: PanelId,
-  change: Setting,
+  change: Change,
 ) -> Bool {
   attempt.round.leader == leader
     and attempt.group == start.group_of(leader)
     and attempt.timetable.history.last() == change
-    and attempt.timetable.settings.has(change)
+    and attempt.timetable.reflects(change)
     and every id, memory in start.memories() {
       not attempt.group.has(id) or attempt.timetable.version > memory.committed.timetable.version
     }
@@ -59,7 +59,7 @@ proof fn leader_decides(
   was: Network,
   now: Network,
   leader: PanelId,
-  change: Setting,
+  change: Change,
   reaction: Reaction,
 ) {
   require is_quiet(start), start.wiring.is_on(leader), has_gathered(was, start, leader, change)

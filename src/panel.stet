@@ -8,7 +8,7 @@
 import ./conduct { Step }
 import ./group { Group, PanelId }
 import ./memory { Memory, Round, Session, installation }
-import ./timetable { Setting }
+import ./timetable { Change }
 import ./verdict { Report, Verdict }
 
 pub type Message =
@@ -19,7 +19,7 @@ pub type Message =
   | recorded(Round)
   | commit(Session)
 
-pub type Event = requested(Setting) | heard(from: PanelId, Message) | timed_out | lost_power
+pub type Event = requested(Change) | heard(from: PanelId, Message) | timed_out | lost_power
 
 // What a panel shows on its display.
 pub type Notice =
@@ -35,7 +35,7 @@ pub data Reaction { message: Message? = none, notice: Notice? = none }
 
 // How far a panel has got with the change that it's leading.
 pub type Task = idle | gathering(Gathering) | confirming(Confirming)
-pub data Gathering { round: Round, change: Setting, reports: List<Report> }
+pub data Gathering { round: Round, change: Change, reports: List<Report> }
 pub data Confirming { attempt: Session, recorded_by: List<PanelId> }
 
 // A power cut loses the task. The rest is on disk before a reaction is sent.
@@ -92,7 +92,7 @@ pub fn Panel.handle(edit self, event: Event) -> Reaction {
 }
 
 // Starts to lead a change, and abandons any that it was leading.
-fn Panel.request(edit self, change: Setting) -> Reaction {
+fn Panel.request(edit self, change: Change) -> Reaction {
   round = Round { number: @promised.number + 1, leader: @id }
   @promised = round
   @task = :gathering(Gathering { round, change, reports: [] })

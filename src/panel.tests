@@ -5,7 +5,7 @@ fn panel(id: PanelId) -> Panel { Panel.new(id, Group.of([0, 1, 2, 3, 4])) }
 // Panel 0, once it has asked for a change in round 1 and these panels have reported.
 fn leader_hearing(reporters: [PanelId], attempts: [Session] = []) -> Panel {
   var leader = panel(0)
-  _ = leader.handle(:requested(night))
+  _ = leader.handle(:requested(:set(night)))
   for from in reporters {
     _ = leader.receive(from, :report(round(1), memory_with(attempts)))
   }

@@ -4,10 +4,10 @@ part of network
 
 // No panel has committed or recorded a change that isn't among these. The same change can be
 // entered twice, and be allowed only once, so they're counted.
-pub spec fn Network.holds_only(self, changes: [Setting]) -> Bool {
+pub spec fn Network.holds_only(self, changes: [Change]) -> Bool {
   every memory in @memories() {
     memory.committed.timetable.is_made_from(changes)
-      and every setting in memory.committed.timetable.settings { changes.has(setting) }
+      and every setting in memory.committed.timetable.settings { changes.has(:set(setting)) }
       and every attempt in memory.attempts { attempt.timetable.is_made_from(changes) }
   }
 }
@@ -17,7 +17,9 @@ pub proof fn holds_only_attempted(network: Network) {
 
   prove every panel in network.panels { network.ledger.backs(panel.memory) }
   prove every panel in network.panels {
-    every setting in panel.memory.committed.timetable.settings { network.attempted.has(setting) }
+    every setting in panel.memory.committed.timetable.settings {
+      network.attempted.has(:set(setting))
+    }
   } by {
     prove panel.memory.committed.timetable.is_made_from(network.attempted)
     settings_were_entered(panel.memory.committed.timetable, network.attempted)
@@ -25,18 +27,18 @@ pub proof fn holds_only_attempted(network: Network) {
 }
 
 // The change that the reaction attempts, if it's an attempt.
-pub spec fn attempted_in(reaction: Reaction) -> [Setting] {
+pub spec fn attempted_in(reaction: Reaction) -> [Change] {
   some(:attempt(attempt)) = reaction.message else return []
   if attempt.timetable.history.last() is some(change) { [change] } else { [] }
 }
 
-spec fn draws_only_on(ledger: Ledger, changes: [Setting]) -> Bool {
+spec fn draws_only_on(ledger: Ledger, changes: [Change]) -> Bool {
   opaque
   ledger.installed.timetable.is_made_from(changes)
     and every _, proposal in ledger.proposals { proposal.session.timetable.is_made_from(changes) }
 }
 
-proof fn step_draws_on_attempted(ledger: Ledger, step: Step, attempted: [Setting]) {
+proof fn step_draws_on_attempted(ledger: Ledger, step: Step, attempted: [Change]) {
   require ledger.permits(step), draws_only_on(ledger, attempted)
   claim draws_only_on(ledger.after(step), attempted + attempted_in(step.reaction))
 

@@ -11,13 +11,13 @@ import ./network {
 import ./panel { Gathering, Message, Panel, Reaction, Task }
 import ./script { Stage }
 import ./story { Story }
-import ./timetable { Setting }
+import ./timetable { Change }
 import ./verdict { Report }
 import ./wiring { Wiring }
 
 // Enters a change at a panel, and takes it as far as the given stage, or else to its end. Any
 // messages that are in flight stay paused.
-pub fn enter(edit network: Network, leader: PanelId, change: Setting, until: Stage?) -> Story {
+pub fn enter(edit network: Network, leader: PanelId, change: Change, until: Stage?) -> Story {
   require network.wiring.has_power(leader)
   proved require is_quiet(network)
   claim terminates
@@ -81,7 +81,7 @@ pub fn resume(edit network: Network) -> Story {
 }
 
 // Enters a change, and lets the leader hear from every panel that it can reach.
-fn gather(edit network: Network, leader: PanelId, change: Setting) {
+fn gather(edit network: Network, leader: PanelId, change: Change) {
   require network.wiring.has_power(leader)
   claim terminates
   claim network.follows(old network)

@@ -7,7 +7,7 @@ pub fn refused_changes_never_take_effect(roster: Roster, script: [Instruction]) 
   claim result
 
   var simulation = Simulation.new(roster)
-  spec var allowed: [Setting] = []
+  spec var allowed: [Change] = []
   for instruction in script {
     invariant simulation.network.attempted == allowed
 
@@ -25,7 +25,7 @@ pub fn a_full_repair_always_helps(
   roster: Roster,
   script: [Instruction],
   leader: PanelId,
-  change: Setting,
+  change: Change,
 ) -> ProofOnly<Bool> {
   require leader < roster.names.size
   claim result
@@ -57,7 +57,7 @@ pub fn a_full_repair_always_helps(
 // power.
 pub fn changes_go_on_as_panels_go_dark(
   roster: Roster,
-  outages: [(PanelId, Setting)],
+  outages: [(PanelId, Change)],
 ) -> ProofOnly<Bool> {
   require not roster.names.is_empty(), outages.all(((panel, _)) => 0 < panel < roster.names.size)
   claim result
@@ -82,11 +82,11 @@ pub fn changes_go_on_as_panels_go_dark(
 }
 
 // Every panel with power now has a newer timetable, with the change in it.
-pub spec fn all_have_committed(now: Network, was: Network, change: Setting) -> Bool {
+pub spec fn all_have_committed(now: Network, was: Network, change: Change) -> Bool {
   now.panels.size == was.panels.size and every id, panel in now.panels {
     timetable = panel.memory.committed.timetable
     not now.wiring.is_on(id)
-      or (timetable.settings.has(change)
+      or (timetable.reflects(change)
         and timetable.version > was.panels[id].memory.committed.timetable.version)
   }
 }
@@ -119,7 +119,7 @@ proof fn one_outage_leaves_it_entitled(
   }
 }
 
-proof fn change_brings_it_in_step(was: Network, now: Network, change: Setting) {
+proof fn change_brings_it_in_step(was: Network, now: Network, change: Change) {
   require was.wiring.is_on(0), every id in 0..was.panels.size { was.wiring.links(0, id) }
   require is_granted(now, was, 0, change, none), now.wiring == was.wiring
   claim is_in_step(now) and all_have_committed(now, was, change)

@@ -12,7 +12,7 @@ pub fn session(number: Size, members: [PanelId]) -> Session {
   Session {
     round: round(number),
     group: Group.of(members),
-    timetable: Timetable.blank().with_change(morning),
+    timetable: Timetable.blank().with_change(:set(morning)),
   }
 }
 

@@ -1,7 +1,7 @@
 // Reads the lines of a script of outages, repairs and changes.
 import unicode
 import ./group { Group, PanelId }
-import ./timetable { Celsius, MinuteOfDay, Setting }
+import ./timetable { Celsius, Change, MinuteOfDay, Setting }
 
 // The panels' names, highest rank first.
 pub type Roster { pub readonly names: List<Text>, ids: Map<Text, PanelId> }
@@ -14,7 +14,7 @@ pub type Instruction =
   | on(Group)
   | split(List<Group>)
   | join
-  | change(leader: PanelId, Setting, until: Stage?)
+  | change(leader: PanelId, Change, until: Stage?)
   | resume
   | status
 
@@ -138,7 +138,7 @@ fn parse_change(operands: [Text], roster: Roster) -> Instruction {
   leader = roster.id_of(name)
   from = parse_time(time) else fail Mistake.bad_time(time)
   temperature = Celsius.read(degrees) else fail Mistake.bad_temperature(degrees)
-  :change(leader, Setting { from, temperature }, until)
+  :change(leader, :set(Setting { from, temperature }), until)
 }
 
 fn parse_time(word: Str) -> MinuteOfDay? {

@@ -14,9 +14,9 @@ test parse {
   "\ton B"                        => :on(Group.of([1]))
   "split A|B Č"                   => :split([Group.of([0]), Group.of([1, 2])])
   "join"                          => :join
-  "change B 6:30 18.5"            => :change(1, Setting { from: 390, temperature: 18.5 }, none)
-  "change A 23:59 -2"             => :change(0, Setting { from: 1439, temperature: -2.0 }, none)
-  "change A 00:00 5 until commit" => :change(0, Setting { from: 0, temperature: 5.0 }, :commit)
+  "change B 6:30 18.5"            => :change(1, :set(Setting { from: 390, temperature: 18.5 }), none)
+  "change A 23:59 -2"             => :change(0, :set(Setting { from: 1439, temperature: -2.0 }), none)
+  "change A 00:00 5 until commit" => :change(0, :set(Setting { from: 0, temperature: 5.0 }), :commit)
   "resume"                        => :resume
 }
 

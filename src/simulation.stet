@@ -10,7 +10,7 @@ import ./relay {
   nothing_left_to_deliver, stays_under_way, waiting,
 }
 import ./script { Instruction, Roster, Stage }
-import ./timetable { Setting }
+import ./timetable { Change }
 import ./wiring { Wiring, are_apart }
 
 // Between instructions, the messages in flight are the paused ones.
@@ -30,7 +30,7 @@ pub fn Simulation.run(edit self, instruction: Instruction) -> List<Text> {
   claim spares_paused_changes(instruction, old @network, @network)
 
   match instruction {
-    :change(leader, setting, until) => return @change(leader, setting, until)
+    :change(leader, change, until) => return @change(leader, change, until)
     :resume => return @resume()
     :status => return @explain_panels() + @explain_groups()
     :off(group) => @switch_off(group)
@@ -101,20 +101,20 @@ fn Simulation.switch_on(edit self, group: Group) {
   }
 }
 
-fn Simulation.change(edit self, leader: PanelId, setting: Setting, until: Stage?) -> List<Text> {
+fn Simulation.change(edit self, leader: PanelId, change: Change, until: Stage?) -> List<Text> {
   claim @network.follows(old @network) and @network.wiring == old @network.wiring
   claim @network.attempted
-    == old @network.attempted + allowed_by(:change(leader, setting, until), old @network)
-  claim has_effect(:change(leader, setting, until), old @network, @network)
-  claim spares_paused_changes(:change(leader, setting, until), old @network, @network)
+    == old @network.attempted + allowed_by(:change(leader, change, until), old @network)
+  claim has_effect(:change(leader, change, until), old @network, @network)
+  claim spares_paused_changes(:change(leader, change, until), old @network, @network)
 
   if not @network.wiring.has_power(leader) {
     return ["{@roster.names[leader]} has no power, so the change can't be entered there."]
   }
 
   paused = @network.in_flight.size
-  var lines = relay.enter(edit @network, leader, setting, until).lines(@roster)
-  proof others_stay_paused(:change(leader, setting, until), old @network, @network)
+  var lines = relay.enter(edit @network, leader, change, until).lines(@roster)
+  proof others_stay_paused(:change(leader, change, until), old @network, @network)
   if until is some(stage) and @network.in_flight.size > paused {
     lines.push("{@roster.names[leader]} sent the {stage.name}, which is paused on its way.")
   }
