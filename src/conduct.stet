@@ -58,7 +58,7 @@ pub spec fn Step.may_send(self, message: Message) -> Bool {
 pub spec fn Step.proposal(self) -> Proposal? {
   :gathering(gathered) = @before.task else return none
   some(:attempt(session)) = @reaction.message else return none
-  some(:judged(verdict)) = @reaction.notice else return none
+  some(:judged(verdict, _)) = @reaction.notice else return none
   Proposal { session, reports: gathered.reports, verdict }
 }
 

@@ -66,7 +66,7 @@ pub spec fn Step.asks_again(self, asked: Round, promised: Round) -> Bool {
 pub spec fn Step.decides(self) -> Bool {
   :gathering(was) = @before.task else return @stops()
   if was.reports.is_empty() { return @stops() }
-  some(:judged(verdict)) = @reaction.notice else return false
+  some(:judged(verdict, _)) = @reaction.notice else return false
   if not verdict.is_drawn_from(was.reports) { return false }
   if not verdict.is_satisfied() { return @stops() }
   :confirming(now) = @after.task else return false

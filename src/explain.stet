@@ -2,7 +2,7 @@
 import ./group { Group, PanelId, Share }
 import ./memory { Session, installation }
 import ./script { Roster }
-import ./timetable { Timetable }
+import ./timetable { Change, Timetable }
 import ./verdict { Verdict }
 
 // Whether the group may make changes, and then each reason, indented.
@@ -47,6 +47,10 @@ fn share_sentence(roster: Roster, group: Group, earlier: Group) -> Text {
     :half_without_top => "{count}, exactly half, but lacks the top-ranked {top}."
     :minority => "{count}, which is too few."
   }
+}
+
+pub fn change_noun(change: Change) -> Str {
+  if change is :regroup { "regroup" } else { "change" }
 }
 
 pub fn attempt_name(roster: Roster, attempt: Session) -> Text {

@@ -17,6 +17,8 @@ import ./simulation { Simulation }
 //   change PANEL HH:MM DEGREES    enter a change to the timetable at a panel
 //   change ... until attempt      pause it with its attempt still on the way
 //   change ... until commit       pause it with its commit still on the way
+//   regroup PANEL                 enter a change that sets nothing, to renew the deciding group
+//   regroup ... until attempt     pause it as a change is paused, or with until commit
 //   resume                        deliver the paused messages where they can still arrive
 //   status                        show what each panel remembers
 //

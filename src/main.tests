@@ -5,6 +5,7 @@ const shutdown: [u8] = embed "../examples/shutdown.txt"
 const shutdown_story: [u8] = embed "../examples/shutdown.out"
 const interrupted: [u8] = embed "../examples/interrupted.txt"
 const interrupted_story: [u8] = embed "../examples/interrupted.out"
+const transcripts = embed "../test/transcripts/"
 
 fn with_tool(scene: fn()) { scenarios.run(main, autostart: false, files: [], scene) }
 
@@ -13,6 +14,13 @@ fn expect_story(script: [u8], story: [u8]) {
     scenarios.write_file("script", script)
     expect run_command("script") == CommandResult { stdout: story.utf8_lossy() }
   })
+}
+
+// Plays the instructions that are echoed in a file of test/transcripts, and expects just that file.
+fn expect_transcript(name: Str) {
+  (_, story) = transcripts.first_where(file => file.0 == "{name}.out") else panic("no such file")
+  instructions = story.utf8_lossy().lines().filter_map(line => line.strip_prefix("> ")).join("\n")
+  expect_story(instructions, story)
 }
 
 // For a script with a mistake on its first line.
@@ -62,6 +70,27 @@ test "an attempt that has failed can still take effect once its witness is gone"
       == "A and B committed timetable 2: 06:00 30°C, 22:00 16°C."
     expect last_answer("{script}; change A 22:00 16").last()
       == "A, B and C committed timetable 1: 22:00 16°C."
+  })
+}
+
+test "a regroup is entered, refused and committed as a change is" with scenarios {
+  expect_transcript("by_hand")
+}
+
+test "an interrupted regroup binds groups as a change does" with scenarios {
+  expect_transcript("interrupted_regroup")
+}
+
+test "a regroup is rid of a failed attempt, but carries an unresolved one forward" with scenarios {
+  script = "panels A B C; change A 06:00 30 until attempt; off C; resume"
+  with_tool(() => {
+    expect last_answer("{script}; on C; regroup B; off C; change A 22:00 16").last()
+      == "A and B committed timetable 2: 22:00 16°C."
+    expect last_answer("{script}; regroup B").last_items(3) == [
+      "The regroup builds on A's attempt at timetable 1, so as not to undo it.",
+      "A and B recorded B's attempt at timetable 2.",
+      "A and B committed timetable 2: 06:00 30°C.",
+    ]
   })
 }
 
@@ -183,6 +212,7 @@ test "an empty script, a missing one, and help" with scenarios {
 
     expect run_command("x")
       == CommandResult { exit_code: 2, stderr: "majority: \"x\": no such file or folder\n" }
-    expect run_command("--help").stdout.contains("change PANEL HH:MM DEGREES")
+    help = run_command("--help").stdout
+    expect help.contains("change PANEL HH:MM DEGREES") and help.contains("regroup PANEL")
   })
 }

@@ -10,12 +10,13 @@ pub type Command =
   | on(List<Int>)
   | split(List<List<Int>>)  // with no parts, a join
   | change(leader: Int, hour: Int, degrees: Int, until: Pause?)
+  | regroup(leader: Int, until: Pause?)
   | resume
   | status
 
 // `number` is its place among all the changes that were entered, and `changes` is its timetable's
-// whole history, as hours and degrees.
-data Decision { number: Int, leader: Int, members: List<Int>, changes: List<(Int, Int)> }
+// whole history, as hours and degrees, with none for a regroup.
+data Decision { number: Int, leader: Int, members: List<Int>, changes: List<(Int, Int)?> }
 
 data Building {
   is_on: Bool = true,
@@ -36,6 +37,7 @@ pub fn Model.new(count: Int) -> Model {
 pub fn Model.play(edit self, command: Command) -> List<Text> {
   match command {
     :change(leader, hour, degrees, until) => return @change(leader, (hour, degrees), until)
+    :regroup(leader, until) => return @change(leader, none, until)
     :resume => return @resume()
     :status => return @describe_buildings() + @describe_groups()
     :off(ids) => for id in ids {
@@ -84,10 +86,11 @@ fn Model.may_change(self, group: [Int]) -> Bool {
   })
 }
 
-fn Model.change(edit self, leader: Int, change: (Int, Int), until: Pause?) -> List<Text> {
+fn Model.change(edit self, leader: Int, change: (Int, Int)?, until: Pause?) -> List<Text> {
   name = panel_names[leader]
+  what = if change is none { "regroup" } else { "change" }
   if not @buildings[leader].is_on {
-    return ["{name} has no power, so the change can't be entered there."]
+    return ["{name} has no power, so the {what} can't be entered there."]
   }
 
   members = @group_of(leader)
@@ -95,11 +98,11 @@ fn Model.change(edit self, leader: Int, change: (Int, Int), until: Pause?) -> Li
   for id in members { @buildings[id].answered = @entered }
   @buildings[leader].leading = none
   var lines = @describe_group(members)
-  if not @may_change(members) { return lines + ["The change is refused."] }
+  if not @may_change(members) { return lines + ["The {what} is refused."] }
 
   var changes = @last_change(members).changes
   if @unresolved(members).last() is some(attempt) {
-    lines.push("The change builds on {title(attempt)}, so as not to undo it.")
+    lines.push("The {what} builds on {title(attempt)}, so as not to undo it.")
     changes = attempt.changes
   }
 
@@ -247,9 +250,10 @@ fn title(attempt: Decision) -> Text {
 }
 
 fn timetable_of(decision: Decision) -> Text {
+  entered = decision.changes.filter_map(change => change)
   var settings = List<Text>()
   for hour in 0..24 {
-    (_, degrees) = decision.changes.last_where(change => change.0 == hour) else continue
+    (_, degrees) = entered.last_where(change => change.0 == hour) else continue
     settings.push("{hour.zero_pad(2)}:00 {degrees}°C")
   }
 

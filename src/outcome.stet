@@ -81,7 +81,7 @@ proof fn leader_decides(
 
   :gathering(gathering) = was.panels[leader].task else return
   prove any report in gathering.reports { report.from == leader }
-  some(:judged(verdict)) = reaction.notice else return
+  some(:judged(verdict, _)) = reaction.notice else return
   prove was.memories() == start.memories() and now.memories() == start.memories()
   verdict_is_fair(was, start.group_of(leader), gathering.reports, verdict)
   prove waiting(now, paused) == was.sent_by(leader, reaction)

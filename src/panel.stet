@@ -24,7 +24,7 @@ pub type Event = requested(Change) | heard(from: PanelId, Message) | timed_out |
 // What a panel shows on its display.
 pub type Notice =
   | unanswered
-  | judged(Verdict)
+  | judged(Verdict, Change)
   | recorded(Session)
   | declined(Session)
   | gave_up(Session, silent: List<PanelId>)
@@ -72,7 +72,7 @@ pub fn Panel.handle(edit self, event: Event) -> Reaction {
   claim if event is :timed_out
       and old @task is :gathering(gathered)
       and not gathered.reports.is_empty() {
-    result.notice is some(:judged(verdict))
+    result.notice is some(:judged(verdict, _))
       and verdict.is_drawn_from(gathered.reports)
       and (result.message is not none) == verdict.is_satisfied()
       and (result.message is none
@@ -148,12 +148,13 @@ fn Panel.ask_again(edit self, asked: Round, promised: Round) -> Reaction {
 fn Panel.decide(edit self, gathered: Gathering) -> Reaction {
   if gathered.reports.is_empty() { return Reaction { notice: :unanswered } }
   verdict = Verdict.of(gathered.reports)
-  if not verdict.allows_change() { return Reaction { notice: :judged(verdict) } }
+  notice = Notice.judged(verdict, gathered.change)
+  if not verdict.allows_change() { return Reaction { notice } }
 
   timetable = verdict.newest().timetable.with_change(gathered.change)
   attempt = Session { round: gathered.round, group: verdict.group, timetable }
   @task = :confirming(Confirming { attempt, recorded_by: [] })
-  Reaction { message: :attempt(attempt), notice: :judged(verdict) }
+  Reaction { message: :attempt(attempt), notice }
 }
 
 // A later leader was told what this panel remembers, and relies on nothing older being added.

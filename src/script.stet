@@ -97,6 +97,7 @@ pub fn Instruction.parse(words: [Text], roster: Roster) -> Instruction {
     "on" => :on(roster.group_of(operands) else fail Mistake.usage("on PANEL..."))
     "split" => :split(parse_parts(operands, roster))
     "change" => parse_change(operands, roster)
+    "regroup" => parse_regroup(operands, roster)
     "join" if operands.is_empty() => :join
     "resume" if operands.is_empty() => :resume
     "status" if operands.is_empty() => :status
@@ -129,16 +130,26 @@ fn parse_parts(operands: [Text], roster: Roster) -> List<Group> {
 fn parse_change(operands: [Text], roster: Roster) -> Instruction {
   usage = Mistake.usage("change PANEL HH:MM DEGREES [until attempt|commit]")
   [name, time, degrees, ..] = operands else fail usage
-  until: Stage? = match operands[3..] {
-    [] => none
-    ["until", stage] => Stage.from_name(stage) else fail usage
-    else => fail usage
-  }
-
+  until = parse_until(operands[3..], usage)
   leader = roster.id_of(name)
   from = parse_time(time) else fail Mistake.bad_time(time)
   temperature = Celsius.read(degrees) else fail Mistake.bad_temperature(degrees)
   :change(leader, :set(Setting { from, temperature }), until)
+}
+
+fn parse_regroup(operands: [Text], roster: Roster) -> Instruction {
+  usage = Mistake.usage("regroup PANEL [until attempt|commit]")
+  [name, ..] = operands else fail usage
+  until = parse_until(operands[1..], usage)
+  :change(roster.id_of(name), :regroup, until)
+}
+
+fn parse_until(ending: [Text], usage: Mistake) -> Stage? {
+  match ending {
+    [] => none
+    ["until", stage] => Stage.from_name(stage) else fail usage
+    else => fail usage
+  }
 }
 
 fn parse_time(word: Str) -> MinuteOfDay? {

@@ -17,6 +17,9 @@ test parse {
   "change B 6:30 18.5"            => :change(1, :set(Setting { from: 390, temperature: 18.5 }), none)
   "change A 23:59 -2"             => :change(0, :set(Setting { from: 1439, temperature: -2.0 }), none)
   "change A 00:00 5 until commit" => :change(0, :set(Setting { from: 0, temperature: 5.0 }), :commit)
+  "regroup Č"                     => :change(2, :regroup, none)
+  "regroup A until attempt"       => :change(0, :regroup, :attempt)
+  "regroup B until commit"        => :change(1, :regroup, :commit)
   "resume"                        => :resume
 }
 
@@ -25,6 +28,10 @@ test complaint {
   "on"                   => "expected `on PANEL...`"
   "change A 06:00"       => "expected `change PANEL HH:MM DEGREES [until attempt|commit]`"
   "change A 24:00 20"    => "`24:00` isn't a time from 00:00 to 23:59"
+  "regroup"              => "expected `regroup PANEL [until attempt|commit]`"
+  "regroup A B"          => "expected `regroup PANEL [until attempt|commit]`"
+  "regroup A 06:00 20"   => "expected `regroup PANEL [until attempt|commit]`"
+  "regroup D"            => "there's no panel called `D`"
   "on D"                 => "there's no panel called `D`"
   "split"                => "expected `split PANEL... [| PANEL...]...`"
   "split A |"            => "expected `split PANEL... [| PANEL...]...`"
@@ -55,9 +62,10 @@ test "a line's words come whole, up to the first that begins with a #" (pieces: 
   expect words_of(line) == words[..comment]
 }
 
-test "a change pauses only at a stage" {
+test "a change or a regroup pauses only at a stage" {
   ending = each("until", "until dawn", "before commit", "until commit now")
   expect parse("change A 06:00 20 {ending}") fails :usage(_)
+  expect parse("regroup A {ending}") fails :usage(_)
 }
 
 test "a time is hours and minutes of one day" {

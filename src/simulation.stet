@@ -1,7 +1,7 @@
 // Carries out a script's instructions on a network, and says what came of each.
 part effects, runs
 
-import ./explain { attempt_name, timetable_text, verdict_lines }
+import ./explain { attempt_name, change_noun, timetable_text, verdict_lines }
 import ./group { Group, PanelId, same_members, survives_one_loss }
 import ./memory { Session }
 import ./network { Network, everyone_is_entitled, holds_only_attempted }
@@ -109,7 +109,9 @@ fn Simulation.change(edit self, leader: PanelId, change: Change, until: Stage?) 
   claim spares_paused_changes(:change(leader, change, until), old @network, @network)
 
   if not @network.wiring.has_power(leader) {
-    return ["{@roster.names[leader]} has no power, so the change can't be entered there."]
+    return [
+      "{@roster.names[leader]} has no power, so the {change_noun(change)} can't be entered there.",
+    ]
   }
 
   paused = @network.in_flight.size

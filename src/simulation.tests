@@ -5,16 +5,19 @@ import ./script { words_of }
 
 fn spelled(panels: [Int]) -> Text { panels.map(id => panel_names[id]).join(" ") }
 
+fn ending(until: Pause?) -> Text {
+  if until is some(pause) { " until {pause.name}" } else { "" }
+}
+
 fn line_for(command: Command) -> Text {
   match command {
     :off(panels) => "off {spelled(panels)}"
     :on(panels) => "on {spelled(panels)}"
     :split(parts) if parts.is_empty() => "join"
     :split(parts) => "split {parts.map(part => spelled(part)).join(" | ")}"
-    :change(leader, hour, degrees, until) => {
-      ending = if until is some(pause) { " until {pause.name}" } else { "" }
-      "change {panel_names[leader]} {hour}:00 {degrees}{ending}"
-    }
+    :change(leader, hour, degrees, until) =>
+      "change {panel_names[leader]} {hour}:00 {degrees}{ending(until)}"
+    :regroup(leader, until) => "regroup {panel_names[leader]}{ending(until)}"
     :resume => "resume"
     :status => "status"
   }
@@ -55,7 +58,8 @@ fn random_script(edit rng: random.Rng, panel_count: Int) -> List<Command> {
       7..=9 => script.push(:resume)
       else => {
         until: Pause? = if rng.chance(0.2) { none } else { rng.choice(Pause.all) }
-        script.push(:change(one, rng.below(24), script.size, until))
+        change = Command.change(one, rng.below(24), script.size, until)
+        script.push(if rng.chance(0.3) { :regroup(one, until) } else { change })
         if rng.chance(0.2) { script += [:off(several), :resume, :on(several)] }
       }
     }
@@ -81,14 +85,17 @@ test "the random scripts reach every kind of reason and outcome" {
     "may have succeeded",
     "never recorded it",
     "A fixed majority",
-    "is refused",
-    "builds on",
+    "The change is refused",
+    "The regroup is refused",
+    "The change builds on",
+    "The regroup builds on",
     "declined",
     "gave up",
     "'s attempt at timetable 3",
     "missed the commit",
     "ignored the commit",
-    "can't be entered",
+    "the change can't be entered",
+    "the regroup can't be entered",
     "Nothing is paused",
   ]
 

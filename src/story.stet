@@ -1,9 +1,10 @@
 // Tells what happened during a change, with one line for all the panels that did the same thing.
-import ./explain { attempt_name, names, timetable_text, verdict_lines }
+import ./explain { attempt_name, change_noun, names, timetable_text, verdict_lines }
 import ./group { Group, PanelId }
 import ./memory { Round, Session }
 import ./panel { Message, Notice }
 import ./script { Roster }
+import ./timetable { Change }
 import ./verdict { Verdict }
 
 type Happening = noticed(Notice) | missed_attempt(Session) | missed_commit(Session)
@@ -49,7 +50,7 @@ fn Story.note(edit self, panel: PanelId, happening: Happening) {
 fn topic(happening: Happening) -> (Deed, Round?) {
   match happening {
     :noticed(:unanswered) => (:unanswered, none)
-    :noticed(:judged(_)) => (:judged, none)
+    :noticed(:judged(_, _)) => (:judged, none)
     :noticed(:recorded(attempt)) => (:recorded, attempt.round)
     :noticed(:declined(attempt)) => (:declined, attempt.round)
     :noticed(:gave_up(attempt, _)) => (:gave_up, attempt.round)
@@ -62,8 +63,8 @@ fn topic(happening: Happening) -> (Deed, Round?) {
 
 fn Entry.lines(self, roster: Roster) -> List<Text> {
   deed = match @happening {
-    :noticed(:judged(verdict)) =>
-      return verdict_lines(roster, verdict) + consequence(roster, verdict)
+    :noticed(:judged(verdict, change)) =>
+      return verdict_lines(roster, verdict) + consequence(roster, verdict, change)
     :noticed(:unanswered) => "heard from nobody"
     :noticed(:recorded(attempt)) => "recorded {attempt_name(roster, attempt)}"
     :noticed(:declined(attempt)) =>
@@ -80,8 +81,9 @@ fn Entry.lines(self, roster: Roster) -> List<Text> {
   ["{names(roster, Group.of(@panels).members)} {deed}."]
 }
 
-fn consequence(roster: Roster, verdict: Verdict) -> List<Text> {
-  if not verdict.allows_change() { return ["The change is refused."] }
+fn consequence(roster: Roster, verdict: Verdict, change: Change) -> List<Text> {
+  noun = change_noun(change)
+  if not verdict.allows_change() { return ["The {noun} is refused."] }
   if verdict.unresolved.is_empty() { return [] }
-  ["The change builds on {attempt_name(roster, verdict.newest())}, so as not to undo it."]
+  ["The {noun} builds on {attempt_name(roster, verdict.newest())}, so as not to undo it."]
 }
