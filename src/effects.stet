@@ -1,4 +1,5 @@
-// What each of a script's instructions does to the network. Simulation.run claims all of these.
+// What each of a script's instructions does to the network. Simulation.carry_out claims all of
+// these.
 part of simulation
 
 // A change goes through just if its group meets rules 3 and 4, and `resume` finishes the paused
@@ -11,7 +12,7 @@ pub spec fn has_effect(instruction: Instruction, was: Network, now: Network) -> 
       is_refused(now, was)
     }
     :resume => completes_attempts(now, was)
-    :off(_) | :on(_) | :split(_) | :join | :status => keeps_disks(now, was)
+    :off(_) | :on(_) | :split(_) | :join | :auto(_) | :status => keeps_disks(now, was)
   }
 }
 
@@ -36,7 +37,7 @@ pub spec fn rewires(instruction: Instruction, was: Wiring, now: Wiring) -> Bool 
       and every id: PanelId { now.is_on(id) == (was.is_on(id) or group.has(id)) }
     :split(parts) => now.has_power_of(was) and (not are_apart(parts) or now.is_split_into(parts))
     :join => now.has_power_of(was) and now.is_split_into([])
-    :change(_, _, _) | :resume | :status => now == was
+    :change(_, _, _) | :auto(_) | :resume | :status => now == was
   }
 }
 
@@ -54,7 +55,7 @@ pub spec fn disturbs(instruction: Instruction, group: Group, wiring: Wiring) -> 
     :off(dark) => any id in group.members { dark.has(id) }
     :change(leader, _, _) => any id in group.members { wiring.links(leader, id) }
     :resume => true
-    :on(_) | :split(_) | :join | :status => false
+    :on(_) | :split(_) | :join | :auto(_) | :status => false
   }
 }
 

@@ -94,6 +94,35 @@ test "a regroup is rid of a failed attempt, but carries an unresolved one forwar
   })
 }
 
+test "automatic regroups follow the buildings down to one, and back" with scenarios {
+  expect_transcript("going_dark")
+}
+
+test "an automatic regroup waits for resume" with scenarios {
+  expect_transcript("waits_for_resume")
+}
+
+test "an automatic regroup is rid of a failed attempt" with scenarios {
+  expect_transcript("failed_attempt")
+}
+
+test "only a group that may make changes regroups by itself" with scenarios {
+  expect_transcript("too_many_at_once")
+}
+
+test "a panel that missed a commit catches up, just once" with scenarios {
+  expect_transcript("missed_commit")
+}
+
+test "auto is either on or off" with scenarios {
+  with_tool(() => {
+    result = run_command("", input: "panels A B\nauto on\nauto maybe\nstatus\n")
+    expect result.exit_code == 1
+    expect result.stdout.ends_with("\n\n> auto on\nAutomatic regrouping is on.\n\n")
+    expect result.stderr == "majority: line 3: expected `auto on|off`\n"
+  })
+}
+
 test "an attempt binds even the leader that gave up on it" with scenarios {
   script = "panels A B C D E; split D E; change A 06:00 21 until attempt; off C; resume"
   with_tool(() => {
@@ -214,5 +243,6 @@ test "an empty script, a missing one, and help" with scenarios {
       == CommandResult { exit_code: 2, stderr: "majority: \"x\": no such file or folder\n" }
     help = run_command("--help").stdout
     expect help.contains("change PANEL HH:MM DEGREES") and help.contains("regroup PANEL")
+    expect help.contains("auto on, auto off")
   })
 }

@@ -2,6 +2,7 @@
 // has no rounds, replies or network, and shares no code with the program.
 
 pub const panel_names: List<Text> = ["A", "B", "C", "D", "E", "F"]
+const auto_is_on: Text = "Automatic regrouping is on."
 
 pub type Pause = attempt | commit
 
@@ -11,6 +12,7 @@ pub type Command =
   | split(List<List<Int>>)  // with no parts, a join
   | change(leader: Int, hour: Int, degrees: Int, until: Pause?)
   | regroup(leader: Int, until: Pause?)
+  | auto(Bool)
   | resume
   | status
 
@@ -27,7 +29,12 @@ data Building {
   leading: Decision? = none,  // the attempt that it's waiting to hear back about
 }
 
-pub type Model { buildings: List<Building>, entered: Int = 0, paused: List<(Pause, Decision)> = [] }
+pub type Model {
+  buildings: List<Building>,
+  entered: Int = 0,
+  paused: List<(Pause, Decision)> = [],
+  is_auto: Bool = false,
+}
 
 pub fn Model.new(count: Int) -> Model {
   last = Decision { number: 0, leader: 0, members: List.filled_by(count, id => id), changes: [] }
@@ -38,7 +45,12 @@ pub fn Model.play(edit self, command: Command) -> List<Text> {
   match command {
     :change(leader, hour, degrees, until) => return @change(leader, (hour, degrees), until)
     :regroup(leader, until) => return @change(leader, none, until)
-    :resume => return @resume()
+    :auto(is_auto) => {
+      @is_auto = is_auto
+      return if is_auto { [auto_is_on] + @keep_up() } else { ["Automatic regrouping is off."] }
+    }
+    :resume => return @resume() + @keep_up()
+    :status if @is_auto => return [auto_is_on] + @describe_buildings() + @describe_groups()
     :status => return @describe_buildings() + @describe_groups()
     :off(ids) => for id in ids {
       (@buildings[id].is_on, @buildings[id].leading) = (false, none)
@@ -49,7 +61,27 @@ pub fn Model.play(edit self, command: Command) -> List<Text> {
     }
   }
 
-  @describe_groups()
+  @describe_groups() + @keep_up()
+}
+
+fn Model.keep_up(edit self) -> List<Text> {
+  if not @is_auto { return [] }
+  for id in 0..@buildings.size {
+    group = @group_of(id)
+    if group.first() != id or not @may_change(group) or @is_settled(group) { continue }
+    if not @paused.is_empty() { return ["The regroup waits for resume."] }
+    explained = @describe_group(group).size
+    return ["{panel_names[id]} starts a regroup."] + @change(id, none, none)[explained..]
+  }
+
+  []
+}
+
+fn Model.is_settled(self, group: [Int]) -> Bool {
+  held = Set.of(group.map(id => @buildings[id].last)).keys()
+  held.size == 1
+    and held[0].members == group
+    and group.all(id => @buildings[id].attempts.is_empty())
 }
 
 fn Model.group_of(self, id: Int) -> List<Int> {

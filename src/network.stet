@@ -128,6 +128,14 @@ pub fn Network.verdicts(self) -> List<Verdict> {
   verdicts
 }
 
+// Whether the group that the verdict is on has nothing to gain from a regroup.
+pub fn Network.has_settled(self, verdict: Verdict) -> Bool {
+  verdict.committed.group == verdict.group and verdict.group.members.all(id => {
+    memory = @panels[id].memory
+    memory.committed.round == verdict.committed.round and memory.attempts.is_empty()
+  })
+}
+
 // Every change to a panel goes through here.
 fn Network.step(edit self, id: PanelId, event: Event) -> Reaction {
   require id < @panels.size

@@ -15,6 +15,7 @@ pub type Instruction =
   | split(List<Group>)
   | join
   | change(leader: PanelId, Change, until: Stage?)
+  | auto(is_on: Bool)
   | resume
   | status
 
@@ -98,6 +99,8 @@ pub fn Instruction.parse(words: [Text], roster: Roster) -> Instruction {
     "split" => :split(parse_parts(operands, roster))
     "change" => parse_change(operands, roster)
     "regroup" => parse_regroup(operands, roster)
+    "auto" if operands is ["on" | "off"] => :auto(operands[0] == "on")
+    "auto" => fail Mistake.usage("auto on|off")
     "join" if operands.is_empty() => :join
     "resume" if operands.is_empty() => :resume
     "status" if operands.is_empty() => :status

@@ -20,6 +20,8 @@ test parse {
   "regroup Č"                     => :change(2, :regroup, none)
   "regroup A until attempt"       => :change(0, :regroup, :attempt)
   "regroup B until commit"        => :change(1, :regroup, :commit)
+  "auto on"                       => :auto(true)
+  "auto off"                      => :auto(false)
   "resume"                        => :resume
 }
 
@@ -32,6 +34,9 @@ test complaint {
   "regroup A B"          => "expected `regroup PANEL [until attempt|commit]`"
   "regroup A 06:00 20"   => "expected `regroup PANEL [until attempt|commit]`"
   "regroup D"            => "there's no panel called `D`"
+  "auto"                 => "expected `auto on|off`"
+  "auto ON"              => "expected `auto on|off`"
+  "auto on A"            => "expected `auto on|off`"
   "on D"                 => "there's no panel called `D`"
   "split"                => "expected `split PANEL... [| PANEL...]...`"
   "split A |"            => "expected `split PANEL... [| PANEL...]...`"

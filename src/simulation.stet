@@ -14,7 +14,7 @@ import ./timetable { Change }
 import ./wiring { Wiring, are_apart }
 
 // Between instructions, the messages in flight are the paused ones.
-pub type Simulation { pub readonly roster: Roster, network: Network }
+pub type Simulation { pub readonly roster: Roster, network: Network, is_automatic: Bool = false }
   claim is_quiet(@network)
 
 pub fn Simulation.new(take roster: Roster) -> Simulation {
@@ -22,6 +22,23 @@ pub fn Simulation.new(take roster: Roster) -> Simulation {
 }
 
 pub fn Simulation.run(edit self, instruction: Instruction) -> List<Text> {
+  claim terminates
+  claim @network.follows(old @network)
+
+  lines = @carry_out(instruction)
+  if @is_automatic and prompts_regroup(instruction) { lines + @catch_up() } else { lines }
+}
+
+fn prompts_regroup(instruction: Instruction) -> Bool {
+  match instruction {
+    :auto(is_on) => is_on
+    :off(_) | :on(_) | :split(_) | :join | :resume => true
+    :change(_, _, _) | :status => false
+  }
+}
+
+// Does all that the instruction does when automatic regrouping is off.
+fn Simulation.carry_out(edit self, instruction: Instruction) -> List<Text> {
   claim terminates
   claim @network.follows(old @network)
   claim has_effect(instruction, old @network, @network)
@@ -32,7 +49,11 @@ pub fn Simulation.run(edit self, instruction: Instruction) -> List<Text> {
   match instruction {
     :change(leader, change, until) => return @change(leader, change, until)
     :resume => return @resume()
-    :status => return @explain_panels() + @explain_groups()
+    :auto(is_on) => {
+      @is_automatic = is_on
+      return [@explain_mode()]
+    }
+    :status => return @status()
     :off(group) => @switch_off(group)
     :on(group) => @switch_on(group)
     :split(parts) => @network.split(parts)
@@ -40,6 +61,27 @@ pub fn Simulation.run(edit self, instruction: Instruction) -> List<Text> {
   }
 
   @explain_groups()
+}
+
+// Regroups the group that may make changes, unless it's settled. There's at most one such group.
+fn Simulation.catch_up(edit self) -> List<Text> {
+  verdicts = @network.verdicts()
+  verdict = verdicts.first_where(each => each.allows_change()) else return []
+  if @network.has_settled(verdict) { return [] }
+  if not @network.in_flight.is_empty() { return ["The regroup waits for resume."] }
+
+  leader = verdict.group.top_ranked() else panic("a connected group has members")
+  story = relay.enter(edit @network, leader, :regroup, none)
+  ["{@roster.names[leader]} starts a regroup."] + story.lines(@roster)
+}
+
+fn Simulation.status(self) -> List<Text> {
+  lines = @explain_panels() + @explain_groups()
+  if @is_automatic { [@explain_mode()] + lines } else { lines }
+}
+
+fn Simulation.explain_mode(self) -> Text {
+  "Automatic regrouping is {if @is_automatic { "on" } else { "off" }}."
 }
 
 pub fn Simulation.explain_groups(self) -> List<Text> {
@@ -115,7 +157,8 @@ fn Simulation.change(edit self, leader: PanelId, change: Change, until: Stage?) 
   }
 
   paused = @network.in_flight.size
-  var lines = relay.enter(edit @network, leader, change, until).lines(@roster)
+  story = relay.enter(edit @network, leader, change, until)
+  var lines = story.explanation(@roster) + story.lines(@roster)
   proof others_stay_paused(:change(leader, change, until), old @network, @network)
   if until is some(stage) and @network.in_flight.size > paused {
     lines.push("{@roster.names[leader]} sent the {stage.name}, which is paused on its way.")

@@ -18,6 +18,7 @@ fn line_for(command: Command) -> Text {
     :change(leader, hour, degrees, until) =>
       "change {panel_names[leader]} {hour}:00 {degrees}{ending(until)}"
     :regroup(leader, until) => "regroup {panel_names[leader]}{ending(until)}"
+    :auto(is_on) => if is_on { "auto on" } else { "auto off" }
     :resume => "resume"
     :status => "status"
   }
@@ -45,7 +46,7 @@ fn random_script(edit rng: random.Rng, panel_count: Int) -> List<Command> {
   while script.size < 80 {
     one = rng.below(panel_count)
     several = everyone.filter(id => id == one or rng.chance(0.2))
-    match rng.below(16) {
+    match rng.below(17) {
       0 | 1 => script.push(:off(several))
       2 => script.push(:on(several))
       3 => script += [:on(everyone), :split([])]
@@ -56,6 +57,7 @@ fn random_script(edit rng: random.Rng, panel_count: Int) -> List<Command> {
         script.push(:split(sides.filter((side, _) => side != 0).values()))
       }
       7..=9 => script.push(:resume)
+      10 => script.push(:auto(rng.chance(0.4)))
       else => {
         until: Pause? = if rng.chance(0.2) { none } else { rng.choice(Pause.all) }
         change = Command.change(one, rng.below(24), script.size, until)
@@ -97,6 +99,11 @@ test "the random scripts reach every kind of reason and outcome" {
     "the change can't be entered",
     "the regroup can't be entered",
     "Nothing is paused",
+    "regrouping is off",
+    "regrouping is on.\nA starts a regroup",
+    "B starts a regroup",
+    "starts a regroup.\nThe regroup builds on",
+    "waits for resume",
   ]
 
   expect kinds.filter(kind => not printed.contains(kind)).is_empty()
@@ -137,4 +144,26 @@ test "two paused attempts are each recorded by the panels that weren't asked sin
 
   expect compare(5, script).filter(line => line.contains(" recorded ") and line[0] != ' ')
     == ["C recorded A's attempt at timetable 1.", "A, B and D recorded B's attempt at timetable 1."]
+}
+
+test "a regroup waits for messages that are paused beyond a split, or can no longer arrive" {
+  printed = compare(5, [
+    :change(4, 6, 21, :attempt),
+    :split([[3, 4]]),
+    :off([3, 4]),
+    :auto(true),
+    :regroup(1, none),
+    :off([2]),
+  ])
+
+  expect printed.count(line => line == "The regroup waits for resume.") == 2
+  expect not printed.any(line => line.contains("starts a regroup"))
+}
+
+test "with automatic regrouping, the others can go dark in any order" (seed: u64) {
+  var rng = random.new(seed), others: List<Int> = [1, 2, 3, 4, 5]
+  rng.shuffle(edit others)
+  outages = others.map(id => Command.off([id]))
+  printed = compare(6, [Command.auto(true)] + outages + [:change(0, 6, 21, none)])
+  expect printed.last() == "A committed timetable 6: 06:00 21°C."
 }

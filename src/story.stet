@@ -37,6 +37,12 @@ pub fn Story.add_loss(edit self, recipient: PanelId, message: Message) {
   }
 }
 
+// Why the leader's group may or may not go ahead. It comes before the story's other lines.
+pub fn Story.explanation(self, roster: Roster) -> List<Text> {
+  some(:noticed(:judged(verdict, _))) = @entries.get((:judged, none))?.happening else return []
+  verdict_lines(roster, verdict)
+}
+
 pub fn Story.lines(self, roster: Roster) -> List<Text> {
   @entries.values().flat_map(entry => entry.lines(roster))
 }
@@ -63,8 +69,7 @@ fn topic(happening: Happening) -> (Deed, Round?) {
 
 fn Entry.lines(self, roster: Roster) -> List<Text> {
   deed = match @happening {
-    :noticed(:judged(verdict, change)) =>
-      return verdict_lines(roster, verdict) + consequence(roster, verdict, change)
+    :noticed(:judged(verdict, change)) => return consequence(roster, verdict, change)
     :noticed(:unanswered) => "heard from nobody"
     :noticed(:recorded(attempt)) => "recorded {attempt_name(roster, attempt)}"
     :noticed(:declined(attempt)) =>
