@@ -1,6 +1,12 @@
-// What each of a script's instructions does to the network. Simulation.carry_out claims all of
-// these.
+// What each of a script's instructions does to the network, before any automatic regroup.
 part of simulation
+
+pub spec fn carries_out(instruction: Instruction, was: Network, now: Network) -> Bool {
+  has_effect(instruction, was, now)
+    and now.attempted == was.attempted + allowed_by(instruction, was)
+    and rewires(instruction, was.wiring, now.wiring)
+    and spares_paused_changes(instruction, was, now)
+}
 
 // A change goes through just if its group meets rules 3 and 4, and `resume` finishes the paused
 // ones. No other instruction, and so no power cut, alters what a panel has on disk.

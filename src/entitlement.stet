@@ -30,6 +30,16 @@ pub spec fn resolves(id: PanelId, memory: Memory, attempt: Session) -> Bool {
     or (attempt.group.has(id) and every kept in memory.attempts { kept.round != attempt.round })
 }
 
+// Its members all hold the same timetable, which just they decided, and remember no attempt.
+pub spec fn is_settled(group: Group, memories: [Memory]) -> Bool {
+  every id in group.members {
+    memories.get(id) is some(memory)
+      and memory.committed.group == group
+      and memory.attempts.is_empty()
+      and every other in group.members { memories.get(other)?.committed == memory.committed }
+  }
+}
+
 // Just the group has reported, in any order, and each member told what it remembers now.
 pub spec fn are_reports_of(group: Group, memories: [Memory], reports: [Report]) -> Bool {
   every report in reports {

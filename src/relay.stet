@@ -24,6 +24,7 @@ pub fn enter(edit network: Network, leader: PanelId, change: Change, until: Stag
   claim network.follows(old network)
   claim is_quiet(network) and keeps_setup(network, old network, old network.in_flight.size)
   claim spares_others(network, old network, leader)
+  claim until is not none or network.in_flight.size == old network.in_flight.size
   claim network.attempted
     == old network.attempted + if is_entitled(old network, leader) { [change] } else { [] }
   claim if is_entitled(old network, leader) {

@@ -2,17 +2,25 @@
 part of simulation
 
 // After any script, a panel's timetable and attempts hold a change at most as many times as it was
-// entered in a group that was entitled to it. So one that was refused never takes effect.
+// entered in a group that was entitled to it. So one that was refused never takes effect. An
+// instruction that may start an automatic regroup counts as entering one.
 pub fn refused_changes_never_take_effect(roster: Roster, script: [Instruction]) -> ProofOnly<Bool> {
   claim result
 
   var simulation = Simulation.new(roster)
   spec var allowed: [Change] = []
   for instruction in script {
-    invariant simulation.network.attempted == allowed
+    invariant every change: Change {
+      simulation.network.attempted.count_of(change) <= allowed.count_of(change)
+    }
 
     spec allowed += allowed_by(instruction, simulation.network)
     _ = simulation.run(instruction)
+    spec allowed += if may_regroup(instruction, simulation.is_automatic) {
+      [Change.regroup]
+    } else {
+      []
+    }
   }
 
   proof holds_only_attempted(simulation.network)
@@ -38,14 +46,18 @@ pub fn a_full_repair_always_helps(
   }
 
   _ = simulation.run(:on(simulation.network.everyone))
+  prove every id in 0..roster.names.size { simulation.network.wiring.is_on(id) }
   _ = simulation.run(:join)
   spec repaired = simulation.network
   proof {
+    prove every id in 0..roster.names.size { repaired.wiring.reaches(leader, id) }
     same_members(repaired.group_of(leader), repaired.everyone)
     everyone_is_entitled(repaired)
   }
 
   _ = simulation.run(:change(leader, change, none))
+  prove is_granted(simulation.network, repaired, leader, change, none)
+  prove simulation.network.wiring == repaired.wiring
   proof_only(
     all_have_committed(simulation.network, repaired, change)
       and every id in 0..roster.names.size { simulation.network.wiring.is_on(id) }
@@ -65,7 +77,7 @@ pub fn changes_go_on_as_panels_go_dark(
   var simulation = Simulation.new(roster)
   spec var are_all_committed = true
   for (panel, change) in outages {
-    invariant are_all_committed and is_in_step(simulation.network)
+    invariant are_all_committed and is_in_step(simulation.network) and not simulation.is_automatic
 
     spec before = simulation.network
     outage = Instruction.off(Group.of([panel]))

@@ -1,16 +1,17 @@
 // Carries out a script's instructions on a network, and says what came of each.
-part effects, runs
+part effects, regrouping, runs
 
 import ./explain { attempt_name, change_noun, timetable_text, verdict_lines }
 import ./group { Group, PanelId, same_members, survives_one_loss }
 import ./memory { Session }
-import ./network { Network, everyone_is_entitled, holds_only_attempted }
+import ./network { Network, everyone_is_entitled, holds_only_attempted, is_settled }
 import ./relay {
   completes_attempts, is_complete, is_entitled, is_granted, is_paused, is_quiet, is_refused,
-  nothing_left_to_deliver, stays_under_way, waiting,
+  nothing_left_to_deliver, spares_others, stays_under_way, waiting,
 }
 import ./script { Instruction, Roster, Stage }
 import ./timetable { Change }
+import ./verdict { Verdict }
 import ./wiring { Wiring, are_apart }
 
 // Between instructions, the messages in flight are the paused ones.
@@ -24,6 +25,8 @@ pub fn Simulation.new(take roster: Roster) -> Simulation {
 pub fn Simulation.run(edit self, instruction: Instruction) -> List<Text> {
   claim terminates
   claim @network.follows(old @network)
+  claim @is_automatic == if instruction is :auto(is_on) { is_on } else { old @is_automatic }
+  claim plays_out(instruction, @is_automatic, old @network, @network)
 
   lines = @carry_out(instruction)
   if @is_automatic and prompts_regroup(instruction) { lines + @catch_up() } else { lines }
@@ -41,10 +44,8 @@ fn prompts_regroup(instruction: Instruction) -> Bool {
 fn Simulation.carry_out(edit self, instruction: Instruction) -> List<Text> {
   claim terminates
   claim @network.follows(old @network)
-  claim has_effect(instruction, old @network, @network)
-  claim @network.attempted == old @network.attempted + allowed_by(instruction, old @network)
-  claim rewires(instruction, old @network.wiring, @network.wiring)
-  claim spares_paused_changes(instruction, old @network, @network)
+  claim @is_automatic == if instruction is :auto(is_on) { is_on } else { old @is_automatic }
+  claim carries_out(instruction, old @network, @network)
 
   match instruction {
     :change(leader, change, until) => return @change(leader, change, until)
@@ -65,13 +66,18 @@ fn Simulation.carry_out(edit self, instruction: Instruction) -> List<Text> {
 
 // Regroups the group that may make changes, unless it's settled. There's at most one such group.
 fn Simulation.catch_up(edit self) -> List<Text> {
+  claim terminates
+  claim @network.follows(old @network) and catches_up(old @network, @network)
+
   verdicts = @network.verdicts()
+  proof verdicts_show_need(@network, verdicts)
   verdict = verdicts.first_where(each => each.allows_change()) else return []
   if @network.has_settled(verdict) { return [] }
   if not @network.in_flight.is_empty() { return ["The regroup waits for resume."] }
 
   leader = verdict.group.top_ranked() else panic("a connected group has members")
   story = relay.enter(edit @network, leader, :regroup, none)
+  prove has_regrouped(old @network, @network, leader)
   ["{@roster.names[leader]} starts a regroup."] + story.lines(@roster)
 }
 

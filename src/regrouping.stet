@@ -1,0 +1,71 @@
+// What automatic regrouping adds to an instruction.
+part of simulation
+
+// The instruction does all that it otherwise would, and only then may a regroup follow.
+pub spec fn plays_out(
+  instruction: Instruction,
+  is_automatic: Bool,
+  was: Network,
+  now: Network,
+) -> Bool {
+  any between: Network {
+    carries_out(instruction, was, between)
+      and if may_regroup(instruction, is_automatic) {
+        catches_up(between, now)
+      } else {
+        identical(now, between)
+      }
+  }
+}
+
+pub spec fn may_regroup(instruction: Instruction, is_automatic: Bool) -> Bool {
+  is_automatic and instruction is :auto(true) | :off(_) | :on(_) | :split(_) | :join | :resume
+}
+
+// If nothing is paused and a group is out of date, it regroups. Otherwise nothing happens at all.
+pub spec fn catches_up(was: Network, now: Network) -> Bool {
+  if was.in_flight.is_empty() and not is_up_to_date(was) {
+    any leader: PanelId { has_regrouped(was, now, leader) }
+  } else {
+    identical(now, was)
+  }
+}
+
+// The top-ranked member of a group that needed a regroup has led just one, to the end.
+pub spec fn has_regrouped(was: Network, now: Network, leader: PanelId) -> Bool {
+  needs_regroup(was, leader)
+    and every id in was.group_of(leader).members { leader <= id }
+    and is_granted(now, was, leader, :regroup, none)
+    and spares_others(now, was, leader)
+    and now.attempted == was.attempted + [Change.regroup]
+    and now.wiring == was.wiring
+    and now.in_flight.is_empty()
+}
+
+// Every group that may make changes is settled.
+pub spec fn is_up_to_date(network: Network) -> Bool {
+  every panel: PanelId { not needs_regroup(network, panel) }
+}
+
+pub spec fn needs_regroup(network: Network, panel: PanelId) -> Bool {
+  is_entitled(network, panel) and not is_settled(network.group_of(panel), network.memories())
+}
+
+// The verdicts show whether a panel's group needs a regroup.
+proof fn verdicts_show_need(network: Network, verdicts: [Verdict]) {
+  require network.are_verdicts_on_connected_groups(verdicts)
+  claim every verdict in verdicts {
+    every panel in verdict.group.members { network.group_of(panel) == verdict.group }
+  }
+
+  claim every panel: PanelId {
+    is_entitled(network, panel)
+      == any verdict in verdicts { verdict.is_satisfied() and verdict.group.has(panel) }
+  }
+
+  prove every verdict in verdicts {
+    every panel in verdict.group.members { network.group_of(panel) == verdict.group }
+  } by {
+    same_members(network.group_of(panel), verdict.group)
+  }
+}
