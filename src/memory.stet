@@ -14,6 +14,7 @@ pub type Memory {
   pub readonly committed: Session,
   pub readonly attempts: List<Session>,  // recorded since then, and not known to be committed
 }
+  claim every attempt in @attempts { attempt.round > @committed.round }
 
 // The round in which the panels were installed. It comes before any that a panel leads.
 pub const installation = Round { number: 0, leader: 0 }

@@ -80,6 +80,15 @@ pub fn Panel.handle(edit self, event: Event) -> Reaction {
           and attempt.timetable.history == verdict.newest().timetable.history + [gathered.change])
   }
 
+  // A regroup takes the next number, and has just the settings of what it builds on.
+  claim if old @task is :gathering(gathered)
+      and gathered.change is :regroup
+      and result.message is some(:attempt(attempt)) {
+    result.notice is some(:judged(verdict, _))
+      and attempt.timetable.version == verdict.newest().timetable.version + 1
+      and attempt.timetable.settings == verdict.newest().timetable.settings
+  }
+
   match event {
     :requested(change) => @request(change)
     :heard(from, message) => @receive(from, message)

@@ -51,6 +51,68 @@ pub spec fn needs_regroup(network: Network, panel: PanelId) -> Bool {
   is_entitled(network, panel) and not is_settled(network.group_of(panel), network.memories())
 }
 
+// Rule 10 of NOTES.md.
+pub spec fn Simulation.keeps_up(self) -> Bool {
+  not @is_automatic or not @network.in_flight.is_empty() or is_up_to_date(@network)
+}
+
+// A change that has ended leaves its group settled, and every other group as it was.
+proof fn change_settles_its_group(
+  was: Network,
+  now: Network,
+  leader: PanelId,
+  change: Change,
+  until: Stage?,
+) {
+  require was.wiring.is_on(leader), is_granted(now, was, leader, change, until)
+  require spares_others(now, was, leader), now.wiring == was.wiring, now.in_flight.is_empty()
+  claim every panel: PanelId {
+    if needs_regroup(now, panel) {
+      needs_regroup(was, panel) and not was.wiring.links(leader, panel)
+    }
+  }
+
+  nothing_left_to_deliver(now, 0)
+  prove every attempt: Session {
+    if is_complete(attempt, now.memories()) { is_settled(attempt.group, now.memories()) }
+  } by {
+    complete_is_settled(now, attempt)
+  }
+
+  prove is_settled(was.group_of(leader), now.memories())
+  prove every panel: PanelId {
+    if needs_regroup(now, panel) {
+      needs_regroup(was, panel) and not was.wiring.links(leader, panel)
+    }
+  } by {
+    if needs_regroup(now, panel) {
+      same_members(now.group_of(panel), was.group_of(panel))
+      if was.wiring.links(leader, panel) {
+        same_members(was.group_of(panel), was.group_of(leader))
+      } else {
+        only_members_matter(was.group_of(panel), was.memories(), now.memories())
+      }
+    }
+  }
+}
+
+proof fn complete_is_settled(network: Network, attempt: Session) {
+  require is_complete(attempt, network.memories())
+  claim is_settled(attempt.group, network.memories())
+
+  prove every id in attempt.group.members { network.panels[id].memory.attempts.is_empty() } by {
+    memory = network.panels[id].memory
+    prove memory.has_nothing_after(memory.committed.round)
+    if memory.attempts.first() is some(oldest) { prove oldest.round > memory.committed.round }
+  }
+}
+
+proof fn only_members_matter(group: Group, was: [Memory], now: [Memory]) {
+  require was.size == now.size, every id in group.members { was.get(id) == now.get(id) }
+  claim may_change(group, now) == may_change(group, was)
+  claim is_settled(group, now) == is_settled(group, was)
+}
+
 // The verdicts show whether a panel's group needs a regroup.
 proof fn verdicts_show_need(network: Network, verdicts: [Verdict]) {
   require network.are_verdicts_on_connected_groups(verdicts)

@@ -93,6 +93,21 @@ pub fn changes_go_on_as_panels_go_dark(
   proof_only(are_all_committed)
 }
 
+// After any script that leaves automatic regrouping on and nothing paused, a group that may make
+// changes is settled.
+pub fn automatic_regrouping_keeps_up(roster: Roster, script: [Instruction]) -> ProofOnly<Bool> {
+  claim result
+
+  var simulation = Simulation.new(roster)
+  for instruction in script {
+    invariant simulation.keeps_up()
+
+    _ = simulation.run(instruction)
+  }
+
+  proof_only(simulation.keeps_up())
+}
+
 // Every panel with power now has a newer timetable, with the change in it.
 pub spec fn all_have_committed(now: Network, was: Network, change: Change) -> Bool {
   now.panels.size == was.panels.size and every id, panel in now.panels {

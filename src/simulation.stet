@@ -3,8 +3,8 @@ part effects, regrouping, runs
 
 import ./explain { attempt_name, change_noun, timetable_text, verdict_lines }
 import ./group { Group, PanelId, same_members, survives_one_loss }
-import ./memory { Session }
-import ./network { Network, everyone_is_entitled, holds_only_attempted, is_settled }
+import ./memory { Memory, Session }
+import ./network { Network, everyone_is_entitled, holds_only_attempted, is_settled, may_change }
 import ./relay {
   completes_attempts, is_complete, is_entitled, is_granted, is_paused, is_quiet, is_refused,
   nothing_left_to_deliver, spares_others, stays_under_way, waiting,
@@ -27,6 +27,7 @@ pub fn Simulation.run(edit self, instruction: Instruction) -> List<Text> {
   claim @network.follows(old @network)
   claim @is_automatic == if instruction is :auto(is_on) { is_on } else { old @is_automatic }
   claim plays_out(instruction, @is_automatic, old @network, @network)
+  claim if (old self).keeps_up() { @keeps_up() }
 
   lines = @carry_out(instruction)
   if @is_automatic and prompts_regroup(instruction) { lines + @catch_up() } else { lines }
@@ -46,6 +47,7 @@ fn Simulation.carry_out(edit self, instruction: Instruction) -> List<Text> {
   claim @network.follows(old @network)
   claim @is_automatic == if instruction is :auto(is_on) { is_on } else { old @is_automatic }
   claim carries_out(instruction, old @network, @network)
+  claim if (old self).keeps_up() and not may_regroup(instruction, @is_automatic) { @keeps_up() }
 
   match instruction {
     :change(leader, change, until) => return @change(leader, change, until)
@@ -68,6 +70,7 @@ fn Simulation.carry_out(edit self, instruction: Instruction) -> List<Text> {
 fn Simulation.catch_up(edit self) -> List<Text> {
   claim terminates
   claim @network.follows(old @network) and catches_up(old @network, @network)
+  claim if @network.in_flight.is_empty() { is_up_to_date(@network) }
 
   verdicts = @network.verdicts()
   proof verdicts_show_need(@network, verdicts)
@@ -78,6 +81,7 @@ fn Simulation.catch_up(edit self) -> List<Text> {
   leader = verdict.group.top_ranked() else panic("a connected group has members")
   story = relay.enter(edit @network, leader, :regroup, none)
   prove has_regrouped(old @network, @network, leader)
+  proof change_settles_its_group(old @network, @network, leader, :regroup, none)
   ["{@roster.names[leader]} starts a regroup."] + story.lines(@roster)
 }
 
@@ -155,6 +159,10 @@ fn Simulation.change(edit self, leader: PanelId, change: Change, until: Stage?) 
     == old @network.attempted + allowed_by(:change(leader, change, until), old @network)
   claim has_effect(:change(leader, change, until), old @network, @network)
   claim spares_paused_changes(:change(leader, change, until), old @network, @network)
+  claim if @network.in_flight.is_empty() {
+    old @network.in_flight.is_empty()
+      and (not is_up_to_date(old @network) or is_up_to_date(@network))
+  }
 
   if not @network.wiring.has_power(leader) {
     return [
@@ -166,6 +174,16 @@ fn Simulation.change(edit self, leader: PanelId, change: Change, until: Stage?) 
   story = relay.enter(edit @network, leader, change, until)
   var lines = story.explanation(@roster) + story.lines(@roster)
   proof others_stay_paused(:change(leader, change, until), old @network, @network)
+  proof {
+    if @network.in_flight.is_empty() {
+      if is_entitled(old @network, leader) {
+        change_settles_its_group(old @network, @network, leader, change, until)
+      } else {
+        prove every panel: PanelId { @network.group_of(panel) == (old @network).group_of(panel) }
+      }
+    }
+  }
+
   if until is some(stage) and @network.in_flight.size > paused {
     lines.push("{@roster.names[leader]} sent the {stage.name}, which is paused on its way.")
   }
