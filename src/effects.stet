@@ -9,7 +9,8 @@ pub spec fn carries_out(instruction: Instruction, was: Network, now: Network) ->
 }
 
 // A change goes through just if its group meets rules 3 and 4, and `resume` finishes the paused
-// ones. No other instruction, and so no power cut, alters what a panel has on disk.
+// ones. No other instruction, and so no power cut, alters what a panel has on disk, or what is
+// paused.
 pub spec fn has_effect(instruction: Instruction, was: Network, now: Network) -> Bool {
   match instruction {
     :change(leader, change, until) => if is_entitled(was, leader) {
@@ -17,8 +18,9 @@ pub spec fn has_effect(instruction: Instruction, was: Network, now: Network) -> 
     } else {
       is_refused(now, was)
     }
-    :resume => completes_attempts(now, was)
-    :off(_) | :on(_) | :split(_) | :join | :auto(_) | :status => keeps_disks(now, was)
+    :resume => completes_attempts(now, was) and now.in_flight.is_empty()
+    :off(_) | :on(_) | :split(_) | :join | :auto(_) | :status =>
+      keeps_disks(now, was) and now.in_flight.items() == was.in_flight.items()
   }
 }
 

@@ -108,6 +108,50 @@ pub fn automatic_regrouping_keeps_up(roster: Roster, script: [Instruction]) -> P
   proof_only(simulation.keeps_up())
 }
 
+// After any script, everything is resumed and repaired, with automatic regrouping on. The buildings
+// then go dark one by one, in any order that spares the top-ranked panel, with no change in
+// between. All the panels that still have power commit the next change.
+pub fn regroups_go_on_as_panels_go_dark(
+  roster: Roster,
+  script: [Instruction],
+  outages: [PanelId],
+  change: Change,
+) -> ProofOnly<Bool> {
+  require not roster.names.is_empty(), outages.all(panel => 0 < panel < roster.names.size)
+  claim result
+
+  var simulation = Simulation.new(roster)
+  for instruction in script {
+    invariant simulation.network.panels.size == roster.names.size
+
+    _ = simulation.run(instruction)
+  }
+
+  _ = simulation.run(:resume)
+  _ = simulation.run(:auto(true))
+  _ = simulation.run(:on(simulation.network.everyone))
+  spec powered = simulation.network
+  _ = simulation.run(:join)
+  proof repair_brings_it_in_step(powered, simulation.network)
+  for panel in outages {
+    invariant simulation.is_automatic and simulation.network.in_flight.is_empty()
+    invariant is_in_step(simulation.network)
+
+    spec before = simulation.network
+    outage = Instruction.off(Group.of([panel]))
+    _ = simulation.run(outage)
+    proof outage_keeps_it_in_step(before, simulation.network, outage, panel)
+  }
+
+  spec dark = simulation.network
+  proof in_step_is_entitled(dark)
+  _ = simulation.run(:change(0, change, none))
+  proof change_brings_it_in_step(dark, simulation.network, change)
+  proof_only(
+    all_have_committed(simulation.network, dark, change) and simulation.network.wiring.is_on(0)
+  )
+}
+
 // Every panel with power now has a newer timetable, with the change in it.
 pub spec fn all_have_committed(now: Network, was: Network, change: Change) -> Bool {
   now.panels.size == was.panels.size and every id, panel in now.panels {
@@ -150,4 +194,57 @@ proof fn change_brings_it_in_step(was: Network, now: Network, change: Change) {
   require was.wiring.is_on(0), every id in 0..was.panels.size { was.wiring.links(0, id) }
   require is_granted(now, was, 0, change, none), now.wiring == was.wiring
   claim is_in_step(now) and all_have_committed(now, was, change)
+}
+
+proof fn in_step_is_entitled(network: Network) {
+  require is_in_step(network)
+  claim is_entitled(network, 0)
+
+  last = network.panels[0].memory.committed
+  survives_one_loss(last.group, network.group_of(0), 1)
+  prove every id in network.group_of(0).members {
+    network.memories()[id].committed == last
+      and network.memories()[id].has_nothing_after(last.round)
+  }
+}
+
+proof fn repair_brings_it_in_step(was: Network, now: Network) {
+  require not was.panels.is_empty(), every id in 0..was.panels.size { was.wiring.is_on(id) }
+  require was.in_flight.is_empty(), plays_out(:join, true, was, now)
+  claim is_in_step(now) and now.in_flight.is_empty()
+
+  prove every between: Network {
+    if carries_out(:join, was, between) and catches_up(between, now) { is_in_step(now) }
+  } by {
+    same_members(between.group_of(0), between.everyone)
+    everyone_is_entitled(between)
+    catching_up_brings_it_in_step(between, now)
+  }
+}
+
+proof fn outage_keeps_it_in_step(was: Network, now: Network, outage: Instruction, panel: PanelId) {
+  require is_in_step(was), panel != 0
+  require outage is :off(dark) and every id in dark.members { id == panel }
+  require was.in_flight.is_empty(), plays_out(outage, true, was, now)
+  claim is_in_step(now) and now.in_flight.is_empty()
+
+  prove every between: Network {
+    if carries_out(outage, was, between) and catches_up(between, now) { is_in_step(now) }
+  } by {
+    one_outage_leaves_it_entitled(was, between, outage, panel)
+    catching_up_brings_it_in_step(between, now)
+  }
+}
+
+proof fn catching_up_brings_it_in_step(was: Network, now: Network) {
+  require is_entitled(was, 0), every id in 0..was.panels.size { was.wiring.links(0, id) }
+  require was.in_flight.is_empty(), catches_up(was, now)
+  claim is_in_step(now)
+
+  if is_up_to_date(was) {
+    prove not needs_regroup(was, 0)
+  } else {
+    prove has_regrouped(was, now, 0)
+    change_brings_it_in_step(was, now, :regroup)
+  }
 }

@@ -120,12 +120,14 @@ fn Simulation.explain_panels(self) -> List<Text> {
 fn Simulation.switch_off(edit self, group: Group) {
   claim @network.follows(old @network) and keeps_disks(@network, old @network)
   claim @network.attempted == old @network.attempted
+  claim @network.in_flight.items() == (old @network).in_flight.items()
   claim rewires(:off(group), old @network.wiring, @network.wiring)
   claim spares_paused_changes(:off(group), old @network, @network)
 
   spec was = @network
   for done, panel in group.members {
     invariant is_quiet(@network) and @network.follows(was) and keeps_disks(@network, was)
+    invariant @network.in_flight.items() == was.in_flight.items()
     invariant every id: PanelId {
       @network.wiring.is_on(id) == (was.wiring.is_on(id) and not group.members[..done].has(id))
     }
@@ -194,7 +196,7 @@ fn Simulation.change(edit self, leader: PanelId, change: Change, until: Stage?) 
 fn Simulation.resume(edit self) -> List<Text> {
   claim @network.follows(old @network) and @network.wiring == old @network.wiring
   claim @network.attempted == old @network.attempted
-  claim completes_attempts(@network, old @network)
+  claim completes_attempts(@network, old @network) and @network.in_flight.is_empty()
 
   if @network.in_flight.is_empty() {
     proof nothing_left_to_deliver(@network, 0)
