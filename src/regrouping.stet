@@ -79,7 +79,6 @@ proof fn change_settles_its_group(
     complete_is_settled(now, attempt)
   }
 
-  prove is_settled(was.group_of(leader), now.memories())
   prove every panel: PanelId {
     if needs_regroup(now, panel) {
       needs_regroup(was, panel) and not was.wiring.links(leader, panel)
@@ -100,11 +99,7 @@ proof fn complete_is_settled(network: Network, attempt: Session) {
   require is_complete(attempt, network.memories())
   claim is_settled(attempt.group, network.memories())
 
-  prove every id in attempt.group.members { network.panels[id].memory.attempts.is_empty() } by {
-    memory = network.panels[id].memory
-    prove memory.has_nothing_after(memory.committed.round)
-    if memory.attempts.first() is some(oldest) { prove oldest.round > memory.committed.round }
-  }
+  prove every id in attempt.group.members { network.panels[id].memory.attempts.is_empty() }
 }
 
 proof fn only_members_matter(group: Group, was: [Memory], now: [Memory]) {
@@ -113,8 +108,8 @@ proof fn only_members_matter(group: Group, was: [Memory], now: [Memory]) {
   claim is_settled(group, now) == is_settled(group, was)
 }
 
-// The verdicts show whether a panel's group needs a regroup.
-proof fn verdicts_show_need(network: Network, verdicts: [Verdict]) {
+// The verdicts that allow a change are those on the entitled groups.
+proof fn verdicts_show_entitlement(network: Network, verdicts: [Verdict]) {
   require network.are_verdicts_on_connected_groups(verdicts)
   claim every verdict in verdicts {
     every panel in verdict.group.members { network.group_of(panel) == verdict.group }

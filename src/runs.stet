@@ -100,6 +100,7 @@ pub fn automatic_regrouping_keeps_up(roster: Roster, script: [Instruction]) -> P
 
   var simulation = Simulation.new(roster)
   for instruction in script {
+    // It starts off, and each instruction either restores this or leaves it true.
     invariant simulation.keeps_up()
 
     _ = simulation.run(instruction)
@@ -241,9 +242,7 @@ proof fn catching_up_brings_it_in_step(was: Network, now: Network) {
   require was.in_flight.is_empty(), catches_up(was, now)
   claim is_in_step(now)
 
-  if is_up_to_date(was) {
-    prove not needs_regroup(was, 0)
-  } else {
+  if not is_up_to_date(was) {
     prove has_regrouped(was, now, 0)
     change_brings_it_in_step(was, now, :regroup)
   }

@@ -73,14 +73,13 @@ fn Simulation.catch_up(edit self) -> List<Text> {
   claim if @network.in_flight.is_empty() { is_up_to_date(@network) }
 
   verdicts = @network.verdicts()
-  proof verdicts_show_need(@network, verdicts)
+  proof verdicts_show_entitlement(@network, verdicts)
   verdict = verdicts.first_where(each => each.allows_change()) else return []
   if @network.has_settled(verdict) { return [] }
   if not @network.in_flight.is_empty() { return ["The regroup waits for resume."] }
 
   leader = verdict.group.top_ranked() else panic("a connected group has members")
   story = relay.enter(edit @network, leader, :regroup, none)
-  prove has_regrouped(old @network, @network, leader)
   proof change_settles_its_group(old @network, @network, leader, :regroup, none)
   ["{@roster.names[leader]} starts a regroup."] + story.lines(@roster)
 }
@@ -127,7 +126,6 @@ fn Simulation.switch_off(edit self, group: Group) {
   spec was = @network
   for done, panel in group.members {
     invariant is_quiet(@network) and @network.follows(was) and keeps_disks(@network, was)
-    invariant @network.in_flight.items() == was.in_flight.items()
     invariant every id: PanelId {
       @network.wiring.is_on(id) == (was.wiring.is_on(id) and not group.members[..done].has(id))
     }
@@ -177,12 +175,8 @@ fn Simulation.change(edit self, leader: PanelId, change: Change, until: Stage?) 
   var lines = story.explanation(@roster) + story.lines(@roster)
   proof others_stay_paused(:change(leader, change, until), old @network, @network)
   proof {
-    if @network.in_flight.is_empty() {
-      if is_entitled(old @network, leader) {
-        change_settles_its_group(old @network, @network, leader, change, until)
-      } else {
-        prove every panel: PanelId { @network.group_of(panel) == (old @network).group_of(panel) }
-      }
+    if @network.in_flight.is_empty() and is_entitled(old @network, leader) {
+      change_settles_its_group(old @network, @network, leader, change, until)
     }
   }
 
@@ -198,10 +192,7 @@ fn Simulation.resume(edit self) -> List<Text> {
   claim @network.attempted == old @network.attempted
   claim completes_attempts(@network, old @network) and @network.in_flight.is_empty()
 
-  if @network.in_flight.is_empty() {
-    proof nothing_left_to_deliver(@network, 0)
-    return ["Nothing is paused."]
-  }
+  if @network.in_flight.is_empty() { return ["Nothing is paused."] }
 
   story = relay.resume(edit @network)
   story.lines(@roster) + @explain_groups()
