@@ -21,6 +21,18 @@ awk 'BEGIN {
 expect_exit 0 shrink
 expect_last "P0 committed timetable 299: 06:00 1°C."
 
+# The same with automatic regroups and no change between, and then they all come back.
+awk 'BEGIN {
+  printf "panels"; for (i = 0; i < 300; i++) printf " P%d", i; print ""
+  print "change P0 06:00 21"; print "auto on"
+  for (i = 299; i > 0; i--) print "off P" i
+  for (i = 1; i < 300; i++) print "on P" i
+  print "auto off"; print "split P0"; print "regroup P1"
+}' > regroup
+expect_exit 0 regroup
+everyone_else=$(awk 'BEGIN { printf "P1"; for (i = 2; i < 299; i++) printf ", P%d", i }')
+expect_last "$everyone_else and P299 committed timetable 600: 06:00 21°C."
+
 # A long run, from standard input.
 awk 'BEGIN { print "panels A B C D E"; for (i = 0; i < 20000; i++) print "change C 06:00 21" }' |
   "$PROGRAM" > out
