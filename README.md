@@ -36,6 +36,8 @@ With no file it reads standard input, and answers each line as you type it.
 | `join` | Repairs every link. |
 | `change PANEL HH:MM DEGREES` | Enters a change at that panel: from that time of day, heat to that temperature. |
 | `change ... until attempt`, `change ... until commit` | Pauses the change with those messages on their way, so that an outage can interrupt it. |
+| `regroup PANEL` | Enters a change that sets nothing, so that the panel's group becomes the one that decides, and its members catch up. It takes `until` too. |
+| `auto on`, `auto off` | Turns automatic regrouping on or off. It starts off. |
 | `resume` | Delivers the paused messages where they can still arrive, and loses the rest. |
 | `status` | Shows each panel's timetable and attempts, and explains each group. |
 
@@ -46,7 +48,31 @@ option or a file that can't be read. It's 101 if the output can't be written, an
 pipe.
 
 A few hundred panels take no noticeable time, but the work of a change grows with the cube of their
-number. Shutting off 1,000 one by one, with a change after each, takes about 12 seconds.
+number. Shutting off 1,000 one by one, with a change after each, takes about 12 seconds. A regroup
+takes about as long as a change.
+
+## Keeping up with outages and repairs
+
+A group is *settled* when its members all hold the same timetable, exactly this group decided it or
+had it installed, and none remembers an attempt. With `auto on`, a group that may make changes and
+isn't settled regroups by itself, at once and after each `off`, `on`, `split`, `join` and `resume`.
+
+    $ printf 'panels Alder Birch Cedar\nauto on\noff Cedar\n' | tmp/main
+    ...
+    > off Cedar
+    Alder and Birch may make changes.
+      Timetable 0 was installed on Alder, Birch and Cedar.
+        This group has 2 of 3, a majority.
+    Alder starts a regroup.
+    Alder and Birch recorded Alder's attempt at timetable 1.
+    Alder and Birch committed timetable 1: no heating.
+
+While anything is paused, the regroup waits for `resume`. Panels named in one `off` lose power
+together, so losing too many at once still stops changes. test/transcripts has longer examples.
+
+**To be rid of a failed attempt, regroup** while the group's explanation says that it "failed". If
+it says "may have succeeded", a regroup carries the attempt's change forward instead, as any change
+does. With `auto on`, that can happen straight after the `resume` in which its leader gave up.
 
 ## How it works
 
@@ -57,12 +83,13 @@ go ahead, and src/network.stet carries the messages. src/relay.stet delivers the
 script calls for.
 
 "Committed" and "refused" are final. But a change whose leader "gave up", or whose attempt "failed",
-can still take effect as part of a later one. NOTES.md says when.
+can still take effect as part of a later change or regroup. NOTES.md says when.
 
 ## What's proved
 
 All of this holds for any number of panels. It assumes, as the simulation does, that a panel's disk
-survives a power cut and that no message is forged or corrupted.
+survives a power cut and that no message is forged or corrupted. A regroup counts as a change
+throughout, so it holds however the two are mixed.
 
 ### Whatever happens to the messages
 
@@ -78,6 +105,8 @@ repeated. src/guarantees.stet states the first three, and src/ledger.stet has th
   reported, and every unresolved attempt that they reported. That takes more than half of the
   earlier group, or exactly half with its top-ranked panel. The attempt adds the leader's change to
   the newest of those timetables.
+- A regroup's timetable has the next number after the one that it builds on, and just the same
+  settings.
 - A power cut leaves a panel's timetable, attempts and promise as they were.
 - The groups that the command explains are just those that can hear each other. Every panel with
   power is in exactly one, and at most one of them may make changes (`Network.verdicts`).
@@ -85,24 +114,33 @@ repeated. src/guarantees.stet states the first three, and src/ledger.stet has th
 ### For any script
 
 In a script, each message arrives once and in order, unless it's paused, or an outage or a split
-loses it. src/effects.stet states what each instruction does, and src/runs.stet has the last three,
-which are about a whole run.
+loses it. src/effects.stet states what each instruction does, and src/regrouping.stet the automatic
+regroup that may follow it. src/runs.stet has the last five, which are about a whole run.
 
 - A group that may make changes gets its change, at whichever member it's entered. Unless it's
-  paused, every member commits a newer timetable that has the change in it. If the group may not, no
-  panel records or commits anything. Both go by the same rule as the verdict that the command
-  explains.
+  paused, every member commits a newer timetable that has the change's setting, if it has one. If
+  the group may not, no panel records or commits anything. Both go by the same rule as the verdict
+  that the command explains.
 - A paused change is committed by its whole group on `resume`, if the members are connected then, and
   none has lost power or been linked to a panel where another change was entered meanwhile.
-- `off`, `on`, `split` and `join` change the power and the links as they say, and alter no panel's
-  timetable, attempts or promise. This assumes that a `split` names no panel twice, which is checked
-  when the line is read.
+- `off`, `on`, `split` and `join` change the power and the links as they say, and themselves alter no
+  panel's timetable, attempts or promise, and no paused message. This assumes that a `split` names no
+  panel twice, which is checked when the line is read.
+- With automatic regrouping on, `auto on`, `off`, `on`, `split`, `join` and `resume` are followed by a
+  regroup exactly when nothing is paused, and a group may make changes and isn't settled. Its
+  top-ranked member leads it, and every member commits it. No other instruction starts one.
 - No instruction runs forever, however often a leader has to ask again.
 - A refused change never takes effect. No panel ever holds a change more times than it was entered
-  in a group that was allowed to make it.
+  in a group that was allowed to make it. For this count, each instruction that could start an
+  automatic regroup is taken to enter one.
 - If the buildings go dark one by one, in any order that spares the top-ranked panel, and a change is
   entered there after each outage, then every panel with power commits every change.
 - After any script, restoring all power and links lets the next change through.
+- With automatic regrouping on and nothing paused, a group that may make changes is settled after
+  every instruction.
+- After any script, resume it, turn automatic regrouping on and repair everything. The buildings can
+  then go dark one by one, in any order that spares the top-ranked panel, with no change in between,
+  and every panel with power commits the next change that's entered there.
 
 ### Where the proofs stop
 
@@ -117,9 +155,10 @@ time.
   wins when several leaders ask at once. These tests use random faults.
 - That `until` pauses a change, and at the stage that it names. The proofs would also accept a change
   that was committed at once.
+- That automatic regrouping starts off, and that a regroup is rid of a failed attempt.
 - Reading scripts, including which panels there are and how they rank, and exit codes 0, 1 and 2.
 - The words of each answer, including "may", "may not" and "refused", and the reasons and counts.
   Random scripts are compared line by line with a plain model of the spec, in src/model.tests. They
-  have up to six panels, splits of many parts, several paused changes at once, and leaders that lose
-  and regain power during a pause.
+  have up to six panels, splits of many parts, regroups by hand and automatic ones, several paused
+  changes at once, and leaders that lose and regain power during a pause.
 - What exactly becomes of a paused change that is interrupted or overtaken, by the same comparison.
