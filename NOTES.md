@@ -11,20 +11,25 @@ A regroup is a change that sets nothing, so every rule here about a change is ab
 1. Two separated groups never both commit a next timetable.
 2. A committed change is never undone: every later timetable builds on it.
 3. A group may make a change only if it has a majority of the group that made the last one. An exact
-   half is enough only if it includes that group's top-ranked panel.
+   half is enough only if it includes that group's top-ranked panel, by the ranking as it was when
+   that change was entered. A later `prefer` can't alter that, or both halves could go ahead.
 4. A group must also have such a share of every unresolved attempt that its members remember.
 5. A power cut never makes a panel forget its timetable, its promise or an attempt. Outages and
    repairs themselves alter nothing that a panel remembers. Only a regroup that follows them does.
 6. A group that meets rules 3 and 4 gets its change, if it stays connected and no other change
-   competes. So the buildings can go dark one by one, down to the top-ranked panel, and heating
-   changes are still accepted.
+   competes. So the buildings can go dark one by one, down to the top-ranked panel of the ranking
+   that they're going by, and heating changes are still accepted.
 7. A refused change never takes effect.
 8. The groups that the command explains are the ones that can hear each other, so no panel is in two.
 9. A regroup never adds, drops or alters a setting of what it builds on.
 10. With automatic regrouping on and nothing paused, a group that may make changes is *settled* after
     every instruction: all its members hold the same committed timetable, exactly this group decided
-    it or had it installed, and none remembers an attempt. So connected buildings can go dark one by
-    one, down to the top-ranked panel, with no change in between, and still accept the next one.
+    it or had it installed, its tie goes to the member that now ranks highest, and none remembers an
+    attempt. So connected buildings can go dark one by one, down to the top-ranked panel, with no
+    change in between, and still accept the next one. That includes a panel that was just preferred.
+11. `prefer` never adds, drops or alters a heating setting, and nor does a regroup that it starts.
+12. A group goes by a new ranking once it commits a change or a regroup entered after the `prefer`.
+13. A script that doesn't use `prefer` prints just what it did before there was such an instruction.
 
 ## Other rules that a user would notice
 
@@ -33,9 +38,14 @@ A regroup is a change that sets nothing, so every rule here about a change is ab
   the same. A regroup is voted on, and takes the next number, even if nothing is out of date.
 - The deciding group only shrinks or grows, and a repaired panel only catches up, with a change or a
   regroup.
-- Only `auto on`, `off`, `on`, `split`, `join` and `resume` start an automatic regroup, after all else
-  that they do, and only in a group that may make changes and isn't settled. Its top-ranked member
-  leads it. It waits while any message is paused, even one that can no longer arrive.
+- Only `auto on`, `off`, `on`, `split`, `join`, `resume` and `prefer` start an automatic regroup, after
+  all else that they do, and only in a group that may make changes and isn't settled. Its top-ranked
+  member leads it, by the ranking as it is then. It waits while any message is paused, even one that
+  can no longer arrive.
+- The ranking is the superintendent's, so no outage or split keeps it from a change that's entered.
+- A `prefer` that leaves a settled group with the same top-ranked member starts no regroup there.
+- Of several members that never recorded an attempt, an explanation names the first in the `panels`
+  line, whatever the ranking.
 - An attempt is resolved for a group if a member has committed it or a later change, or if a member
   that it needed never recorded it, since it then can't have succeeded. Any other attempt that a
   member remembers is unresolved, even if its leader is in the group and gave up on it.
