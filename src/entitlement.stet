@@ -15,10 +15,10 @@ pub spec fn may_change(group: Group, memories: [Memory]) -> Bool {
   if group.members.any(id => id >= memories.size) { return false }
   every id in group.members {
     last = memories[id].committed
-    (group.satisfies(last.group)
+    (group.satisfies(last.group, last.top_ranked)
         or any other in group.members { memories[other].committed.round > last.round })
       and every attempt in memories[id].attempts {
-        group.satisfies(attempt.group)
+        group.satisfies(attempt.group, attempt.top_ranked)
           or any other in group.members { resolves(other, memories[other], attempt) }
       }
   }
@@ -110,7 +110,9 @@ pub proof fn everyone_is_entitled(network: Network) {
 
   prove every panel in network.panels { network.ledger.backs(panel.memory) }
   prove every session: Session {
-    if network.ledger.is_proposed(session) { network.everyone.satisfies(session.group) }
+    if network.ledger.is_proposed(session) {
+      network.everyone.satisfies(session.group, session.top_ranked)
+    }
   } by {
     everyone_satisfies(network, session)
   }
@@ -118,7 +120,7 @@ pub proof fn everyone_is_entitled(network: Network) {
 
 proof fn everyone_satisfies(network: Network, session: Session) {
   require not network.panels.is_empty(), network.ledger.is_proposed(session)
-  claim network.everyone.satisfies(session.group)
+  claim network.everyone.satisfies(session.group, session.top_ranked)
 
   prove network.everyone.has(0)
 

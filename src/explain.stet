@@ -15,12 +15,12 @@ pub fn verdict_lines(roster: Roster, verdict: Verdict) -> List<Text> {
   how = if committed.round == installation { "installed on" } else { "decided by" }
   deciders = names(roster, committed.group.members)
   lines.push("  Timetable {committed.timetable.version} was {how} {deciders}.")
-  lines.push("    {share_sentence(roster, group, committed.group)}")
+  lines.push("    {share_sentence(roster, group, committed)}")
 
   for attempt in verdict.unresolved {
     members = names(roster, attempt.group.members)
     lines.push("  {attempt_name(roster, attempt)}, among {members}, may have succeeded.")
-    lines.push("    {share_sentence(roster, group, attempt.group)}")
+    lines.push("    {share_sentence(roster, group, attempt)}")
   }
 
   for failure in verdict.failed {
@@ -38,10 +38,10 @@ pub fn verdict_lines(roster: Roster, verdict: Verdict) -> List<Text> {
   lines
 }
 
-fn share_sentence(roster: Roster, group: Group, earlier: Group) -> Text {
-  top = roster.names[earlier.top_ranked() else panic("a session has members")]
-  count = "This group has {group.votes_from(earlier)} of {earlier.members.size}"
-  match group.share_of(earlier) {
+fn share_sentence(roster: Roster, group: Group, earlier: Session) -> Text {
+  top = roster.names[earlier.top_ranked]
+  count = "This group has {group.votes_from(earlier.group)} of {earlier.group.members.size}"
+  match group.share_of(earlier.group, earlier.top_ranked) {
     :majority => "{count}, a majority."
     :half_with_top => "{count}, exactly half, with the top-ranked {top}."
     :half_without_top => "{count}, exactly half, but lacks the top-ranked {top}."

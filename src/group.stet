@@ -38,32 +38,30 @@ pub fn Group.votes_from(self, earlier: Group) -> Size {
   earlier.members.count(panel => @has(panel))
 }
 
-pub fn Group.share_of(self, earlier: Group) -> Share {
-  claim result.is_enough == @satisfies(earlier)
+// `top` is the earlier group's top-ranked panel.
+pub fn Group.share_of(self, earlier: Group, top: PanelId) -> Share {
+  claim result.is_enough == @satisfies(earlier, top)
 
   present = @votes_from(earlier)
   absent = earlier.members.size - present
   if present > absent { return :majority }
   if present < absent { return :minority }
-  if earlier.top_ranked() is some(top) and @has(top) { :half_with_top } else { :half_without_top }
+  if earlier.has(top) and @has(top) { :half_with_top } else { :half_without_top }
 }
 
-// It has more than half of the earlier group, or exactly half, with the one that outranks the rest.
-pub spec fn Group.satisfies(self, earlier: Group) -> Bool {
+// It has more than half of the earlier group, or exactly half, with its top-ranked panel.
+pub spec fn Group.satisfies(self, earlier: Group, top: PanelId) -> Bool {
   opaque
   twice_present = 2 * earlier.members.count(panel => @members.has(panel))
-  has_top = any top in earlier.members {
-    @members.has(top) and every other in earlier.members { top <= other }
-  }
-
+  has_top = earlier.members.has(top) and @members.has(top)
   twice_present > earlier.members.size or (twice_present == earlier.members.size and has_top)
 }
 
 // A group that has the top-ranked panel can lose any other one.
-pub proof fn survives_one_loss(earlier: Group, rest: Group, lost: PanelId) {
-  require earlier.has(0), lost != 0
+pub proof fn survives_one_loss(earlier: Group, top: PanelId, rest: Group, lost: PanelId) {
+  require earlier.has(top), lost != top
   require every panel in earlier.members { panel == lost or rest.has(panel) }
-  claim rest.satisfies(earlier)
+  claim rest.satisfies(earlier, top)
 
   // At worst that leaves one of two, and then the top-ranked panel breaks the tie.
   prove earlier.members.count(panel => not rest.members.has(panel)) <= 1
@@ -75,7 +73,7 @@ pub proof fn same_members(a: Group, b: Group) {
 }
 
 // Two groups that both satisfy an earlier one have one of its panels in common.
-pub proof fn successors_overlap(a: Group, b: Group, earlier: Group) {
-  require a.satisfies(earlier), b.satisfies(earlier)
+pub proof fn successors_overlap(a: Group, b: Group, earlier: Group, top: PanelId) {
+  require a.satisfies(earlier, top), b.satisfies(earlier, top)
   claim any panel in earlier.members { a.has(panel) and b.has(panel) }
 }

@@ -74,7 +74,7 @@ pub proof fn one_deciding_group(
   tells_all(network, b, theirs, common.round)
   hears_of(network.ledger, ours, network.reports_of(a), common)
   hears_of(network.ledger, theirs, network.reports_of(b), common)
-  successors_overlap(ours.group, theirs.group, common.group)
+  successors_overlap(ours.group, theirs.group, common.group, common.top_ranked)
 }
 
 proof fn tells_all(network: Network, group: Group, verdict: Verdict, up_to: Round) {

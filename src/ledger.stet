@@ -117,7 +117,7 @@ pub proof fn hears_of(ledger: Ledger, verdict: Verdict, reports: [Report], sessi
 
   hears_of(ledger, verdict, reports, common)
   hears_of(ledger, theirs.verdict, theirs.reports, common)
-  successors_overlap(verdict.group, session.group, common.group)
+  successors_overlap(verdict.group, session.group, common.group, common.top_ranked)
   shared_panel_tells(ledger, verdict, reports, session)
 }
 

@@ -7,8 +7,9 @@ pub data Round { number: Size, leader: PanelId }
 
 pub Round is Ordered
 
-// A timetable, and the group that took part in deciding it.
-pub data Session { round: Round, group: Group, timetable: Timetable }
+// A timetable, and the group that took part in deciding it. The member that breaks a tie between
+// that group's halves is decided with it, so that both halves always agree on which one it is.
+pub data Session { round: Round, group: Group, top_ranked: PanelId, timetable: Timetable }
 
 pub type Memory {
   pub readonly committed: Session,
@@ -20,8 +21,9 @@ pub type Memory {
 pub const installation = Round { number: 0, leader: 0 }
 
 pub fn Memory.new(everyone: Group) -> Memory {
+  timetable = Timetable.blank()
   Memory {
-    committed: Session { round: installation, group: everyone, timetable: Timetable.blank() },
+    committed: Session { round: installation, group: everyone, top_ranked: 0, timetable },
     attempts: [],
   }
 }

@@ -161,7 +161,8 @@ fn Panel.decide(edit self, gathered: Gathering) -> Reaction {
   if not verdict.allows_change() { return Reaction { notice } }
 
   timetable = verdict.newest().timetable.with_change(gathered.change)
-  attempt = Session { round: gathered.round, group: verdict.group, timetable }
+  top_ranked = verdict.group.top_ranked() else panic("someone has reported")
+  attempt = Session { round: gathered.round, group: verdict.group, top_ranked, timetable }
   @task = :confirming(Confirming { attempt, recorded_by: [] })
   Reaction { message: :attempt(attempt), notice }
 }

@@ -185,7 +185,7 @@ proof fn one_outage_leaves_it_entitled(
   claim is_entitled(now, 0)
 
   last = was.panels[0].memory.committed
-  survives_one_loss(last.group, now.group_of(0), panel)
+  survives_one_loss(last.group, last.top_ranked, now.group_of(0), panel)
   prove every id in now.group_of(0).members {
     now.memories()[id].committed == last and now.memories()[id].has_nothing_after(last.round)
   }
@@ -202,7 +202,7 @@ proof fn in_step_is_entitled(network: Network) {
   claim is_entitled(network, 0)
 
   last = network.panels[0].memory.committed
-  survives_one_loss(last.group, network.group_of(0), 1)
+  survives_one_loss(last.group, last.top_ranked, network.group_of(0), 1)
   prove every id in network.group_of(0).members {
     network.memories()[id].committed == last
       and network.memories()[id].has_nothing_after(last.round)

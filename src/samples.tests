@@ -8,10 +8,12 @@ pub const night = Setting { from: 22 * 60, temperature: 16.0 }
 
 pub fn round(number: Size) -> Round { Round { number, leader: 0 } }
 
+// The member that's listed first is the top-ranked one.
 pub fn session(number: Size, members: [PanelId]) -> Session {
   Session {
     round: round(number),
     group: Group.of(members),
+    top_ranked: members[0],
     timetable: Timetable.blank().with_change(:set(morning)),
   }
 }

@@ -66,8 +66,8 @@ pub fn Report.disproves(self, attempt: Session) -> Bool {
 pub fn Verdict.allows_change(self) -> Bool {
   claim result == @is_satisfied()
 
-  @group.share_of(@committed.group).is_enough
-    and @unresolved.all(attempt => @group.share_of(attempt.group).is_enough)
+  @group.share_of(@committed.group, @committed.top_ranked).is_enough
+    and @unresolved.all(attempt => @group.share_of(attempt.group, attempt.top_ranked).is_enough)
 }
 
 // The session that a change has to build on, so as not to undo one that may have been committed.
@@ -79,8 +79,8 @@ pub fn Verdict.newest(self) -> Session {
 }
 
 pub spec fn Verdict.is_satisfied(self) -> Bool {
-  @group.satisfies(@committed.group)
-    and every attempt in @unresolved { @group.satisfies(attempt.group) }
+  @group.satisfies(@committed.group, @committed.top_ranked)
+    and every attempt in @unresolved { @group.satisfies(attempt.group, attempt.top_ranked) }
 }
 
 pub spec fn Verdict.is_newest(self, session: Session) -> Bool {

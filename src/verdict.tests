@@ -44,3 +44,11 @@ test "a member that never recorded an attempt shows that it failed" {
   expect verdict.allows_change() and verdict.newest().round == round(0)
   expect verdict.failed.map(failure => failure.witness) == [2]
 }
+
+test "a commit and each attempt have their own top-ranked panels" {
+  var memory = memory_with([session(2, [2, 0, 1, 3])])
+  memory.commit(session(1, [3, 0, 1, 2]))
+  expect Verdict.of([Report { from: 2, memory }, Report { from: 3, memory }]).allows_change()
+  expect not Verdict.of([Report { from: 0, memory }, Report { from: each(2, 3), memory }])
+    .allows_change()
+}
