@@ -6,6 +6,7 @@ import ./group { PanelId }
 import ./ledger { Proposal }
 import ./memory { Round, Session }
 import ./panel { Event, Gathering, Message, Panel, Reaction }
+import ./ranking { Ranking }
 import ./timetable { Change }
 import ./verdict { Report }
 

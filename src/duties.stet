@@ -4,7 +4,7 @@ part of conduct
 
 pub spec fn Step.is_diligent(self) -> Bool {
   match @event {
-    :requested(change) => @starts(change)
+    :requested(change, ranking) => @starts(change, ranking)
     :heard(_, :ask(round)) => @answers(round)
     :heard(from, :report(round, memory)) => @collects(round, Report { from, memory })
     :heard(_, :outdated(asked, promised)) => @asks_again(asked, promised)
@@ -24,9 +24,10 @@ pub spec fn Step.ignores(self) -> Bool { @after == @before and @reaction.message
 
 pub spec fn Step.stops(self) -> Bool { @after.task is :idle and @reaction.message is none }
 
-pub spec fn Step.starts(self, change: Change) -> Bool {
+pub spec fn Step.starts(self, change: Change, ranking: Ranking) -> Bool {
   :gathering(now) = @after.task else return false
   now.change == change
+    and now.ranking == ranking
     and now.reports.is_empty()
     and now.round == @after.promised
     and @after.memory == @before.memory
@@ -50,6 +51,7 @@ pub spec fn Step.collects(self, round: Round, report: Report) -> Bool {
   :gathering(now) = @after.task else return false
   now.round == round
     and now.change == was.change
+    and now.ranking == was.ranking
     and now.reports == was.reports + [report]
     and @keeps_disk()
     and @reaction.message is none
@@ -58,7 +60,7 @@ pub spec fn Step.collects(self, round: Round, report: Report) -> Bool {
 pub spec fn Step.asks_again(self, asked: Round, promised: Round) -> Bool {
   :gathering(was) = @before.task else return @ignores()
   if was.round != asked { return @ignores() }
-  @starts(was.change)
+  @starts(was.change, was.ranking)
     and @after.promised.number == max(promised.number, @before.promised.number) + 1
 }
 
@@ -72,6 +74,7 @@ pub spec fn Step.decides(self) -> Bool {
   :confirming(now) = @after.task else return false
   now.attempt.round == was.round
     and now.attempt.group == verdict.group
+    and was.ranking.top_of(verdict.group) == now.attempt.top_ranked
     and now.attempt.timetable.history == verdict.newest().timetable.history + [was.change]
     and now.recorded_by.is_empty()
     and @reaction.message == :attempt(now.attempt)

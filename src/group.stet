@@ -1,10 +1,10 @@
 // Groups of panels, and the rule for when one group may succeed another.
 
-// A panel's place in the ranking. Panel 0 is the top-ranked one.
+// A panel's place in the `panels` line.
 pub type PanelId = Size
 
 pub type Group { pub readonly members: List<PanelId> }
-  // The members are in order of rank, and none is there twice.
+  // The members are in that order, and none is there twice.
   claim every j in 0..@members.size {
     every i in 0..j { @members[i] < @members[j] }
   }

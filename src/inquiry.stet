@@ -86,7 +86,12 @@ spec fn is_exchange_with(id: PanelId, round: Round, envelope: Envelope) -> Bool 
 
 proof fn inquiry_opens(inquiry: Inquiry, now: Network, reaction: Reaction) {
   require inquiry.reaches(inquiry.leader)
-  require now.took_step(inquiry.start, inquiry.leader, :requested(inquiry.change), reaction)
+  require now.took_step(
+    inquiry.start,
+    inquiry.leader,
+    :requested(inquiry.change, inquiry.start.ranking),
+    reaction,
+  )
   require now.wiring == inquiry.start.wiring, now.everyone == inquiry.start.everyone
   require every panel in now.panels { panel.promised.number < inquiry.ceiling }
   claim inquiry.is_open(now)

@@ -10,6 +10,7 @@ import ./ledger {
 }
 import ./memory { Memory, Round, Session }
 import ./panel { Event, Message, Panel, Reaction }
+import ./ranking { Ranking }
 import ./timetable { Change, settings_were_entered }
 import ./verdict { Report, Verdict }
 import ./wiring { Wiring, are_apart }
@@ -20,6 +21,7 @@ pub type Network {
   pub readonly everyone: Group,
   pub readonly panels: List<Panel>,
   pub readonly wiring: Wiring,
+  pub readonly ranking: Ranking,            // given to the leader of each change that's entered
   pub readonly in_flight: Deque<Envelope>,  // oldest first
   // The change in each attempt that a leader has ever sent. Nothing stores it.
   pub readonly attempted: ProofOnly<List<Change>>,
@@ -42,6 +44,7 @@ pub fn Network.new(panel_count: Size) -> Network {
     everyone,
     panels: List.filled_by(panel_count, panel => Panel.new(panel, everyone)),
     wiring: Wiring.new(panel_count),
+    ranking: Ranking.new(panel_count),
     in_flight: Deque(),
     attempted: proof_only([]),
     ledger: proof_only(Ledger.new(Memory.new(everyone).committed)),
@@ -59,11 +62,13 @@ pub fn Network.switch_on(edit self, panel: PanelId) { @wiring.set_power(panel, t
 
 pub fn Network.split(edit self, parts: [Group]) { @wiring.split(parts) }
 
+pub fn Network.prefer(edit self, panel: PanelId) { @ranking.prefer(panel) }
+
 pub fn Network.request(edit self, leader: PanelId, change: Change) -> Reaction {
   require @wiring.has_power(leader)
-  claim @took_step(old self, leader, :requested(change), result)
+  claim @took_step(old self, leader, :requested(change, @ranking), result)
 
-  @step(leader, :requested(change))
+  @step(leader, :requested(change, @ranking))
 }
 
 pub fn Network.time_out(edit self, leader: PanelId) -> Reaction {

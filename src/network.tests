@@ -56,9 +56,26 @@ test "a regroup shrinks the deciding group, and brings a repaired panel up to da
   expect network.panels.all(panel => panel.memory.committed.timetable.settings == [morning])
 }
 
+test "a new ranking can't let the other half go ahead too, but counts once it's committed" {
+  var network = Network.new(4)
+  network.split([Group.of([0, 1])])
+  network.change(0, :set(morning))
+  network.prefer(3)
+  network.change(3, :set(night))
+  expect network.versions() == [1, 1, 0, 0]
+
+  network.split([])
+  network.change(0, :regroup)
+  network.split([Group.of([0, 1])])
+  network.change(0, :set(night))
+  network.change(2, :set(night))
+  expect network.versions() == [2, 2, 3, 3]
+}
+
 test "when all the panels lead a change at once, just one is committed" (seed: u64) {
   var rng = random.new(seed), network = Network.new(4)
   for leader in 0..4 {
+    network.prefer(leader)
     _ = network.request(leader, :set(Setting { ..morning, from: leader }))
   }
 
@@ -73,6 +90,10 @@ test "when all the panels lead a change at once, just one is committed" (seed: u
   }
 
   expect network.versions() == [1, 1, 1, 1]
+  expect network.panels.all(panel => {
+    panel.memory.committed.top_ranked == panel.memory.committed.round.leader
+  })
+
   settings = network.panels[0].memory.committed.timetable.settings
   expect network.panels.all(panel => panel.memory.committed.timetable.settings == settings)
 }
@@ -91,6 +112,7 @@ fn Network.disturb(edit self, edit rng: random.Rng, step: Size) {
     5..=6 => @split([Group.of(@everyone.members.filter(_ => rng.chance(0.4)))])
     7 => _ = @time_out(panel)
     8 => if @wiring.has_power(panel) { _ = @request(panel, random_change(edit rng, step)) }
+    9..=11 => @prefer(panel)
     else => if not @in_flight.is_empty() {
       at = rng.below(@in_flight.size)
       if rng.chance(0.95) { _ = @deliver(at) }

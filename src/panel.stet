@@ -8,6 +8,7 @@
 import ./conduct { Step }
 import ./group { Group, PanelId }
 import ./memory { Memory, Round, Session, installation }
+import ./ranking { Ranking }
 import ./timetable { Change }
 import ./verdict { Report, Verdict }
 
@@ -19,7 +20,8 @@ pub type Message =
   | recorded(Round)
   | commit(Session)
 
-pub type Event = requested(Change) | heard(from: PanelId, Message) | timed_out | lost_power
+// The superintendent gives the ranking along with each change.
+pub type Event = requested(Change, Ranking) | heard(from: PanelId, Message) | timed_out | lost_power
 
 // What a panel shows on its display.
 pub type Notice =
@@ -35,7 +37,7 @@ pub data Reaction { message: Message? = none, notice: Notice? = none }
 
 // How far a panel has got with the change that it's leading.
 pub type Task = idle | gathering(Gathering) | confirming(Confirming)
-pub data Gathering { round: Round, change: Change, reports: List<Report> }
+pub data Gathering { round: Round, change: Change, ranking: Ranking, reports: List<Report> }
 pub data Confirming { attempt: Session, recorded_by: List<PanelId> }
 
 // A power cut loses the task. The rest is on disk before a reaction is sent.
@@ -90,7 +92,7 @@ pub fn Panel.handle(edit self, event: Event) -> Reaction {
   }
 
   match event {
-    :requested(change) => @request(change)
+    :requested(change, ranking) => @request(change, ranking)
     :heard(from, message) => @receive(from, message)
     :timed_out => @time_out()
     :lost_power => {
@@ -101,10 +103,10 @@ pub fn Panel.handle(edit self, event: Event) -> Reaction {
 }
 
 // Starts to lead a change, and abandons any that it was leading.
-fn Panel.request(edit self, change: Change) -> Reaction {
+fn Panel.request(edit self, change: Change, ranking: Ranking) -> Reaction {
   round = Round { number: @promised.number + 1, leader: @id }
   @promised = round
-  @task = :gathering(Gathering { round, change, reports: [] })
+  @task = :gathering(Gathering { round, change, ranking, reports: [] })
   Reaction { message: :ask(round) }
 }
 
@@ -149,9 +151,9 @@ fn Panel.collect(edit self, round: Round, report: Report) -> Reaction {
 fn Panel.ask_again(edit self, asked: Round, promised: Round) -> Reaction {
   :gathering(gathering) = @task else return Reaction {}
   if gathering.round != asked { return Reaction {} }
-  change = gathering.change
+  (change, ranking) = (gathering.change, gathering.ranking)
   if promised > @promised { @promised = promised }
-  @request(change)
+  @request(change, ranking)
 }
 
 fn Panel.decide(edit self, gathered: Gathering) -> Reaction {
@@ -161,7 +163,7 @@ fn Panel.decide(edit self, gathered: Gathering) -> Reaction {
   if not verdict.allows_change() { return Reaction { notice } }
 
   timetable = verdict.newest().timetable.with_change(gathered.change)
-  top_ranked = verdict.group.top_ranked() else panic("someone has reported")
+  top_ranked = gathered.ranking.top_of(verdict.group) else panic("every panel is ranked")
   attempt = Session { round: gathered.round, group: verdict.group, top_ranked, timetable }
   @task = :confirming(Confirming { attempt, recorded_by: [] })
   Reaction { message: :attempt(attempt), notice }

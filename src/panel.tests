@@ -5,7 +5,7 @@ fn panel(id: PanelId) -> Panel { Panel.new(id, Group.of([0, 1, 2, 3, 4])) }
 // Panel 0, once it has asked for a change in round 1 and these panels have reported.
 fn leader_hearing(reporters: [PanelId], attempts: [Session] = []) -> Panel {
   var leader = panel(0)
-  _ = leader.handle(:requested(:set(night)))
+  _ = leader.handle(:requested(:set(night), Ranking.new(5)))
   for from in reporters {
     _ = leader.receive(from, :report(round(1), memory_with(attempts)))
   }
@@ -65,4 +65,13 @@ test "a promise and an attempt outlast a power cut" {
   expect member.receive(0, :ask(round(2))).message is some(:outdated(_, _))
   expect member.receive(0, :ask(round(4))).message is some(:report(_, memory))
     and memory.attempts.map(attempt => attempt.round) == [round(1)]
+}
+
+test "an attempt's top-ranked panel is by the leader's ranking, even if it had to ask again" {
+  var ranking = Ranking.new(5), leader = panel(0)
+  for preferred in [2, 4] { ranking.prefer(preferred) }
+  _ = leader.handle(:requested(:regroup, ranking))
+  _ = leader.receive(1, :outdated(round(1), round(5)))
+  for from in 0..3 { _ = leader.receive(from, :report(round(6), memory_with([]))) }
+  expect leader.handle(:timed_out).message is some(:attempt(attempt)) and attempt.top_ranked == 2
 }

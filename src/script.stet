@@ -3,7 +3,7 @@ import unicode
 import ./group { Group, PanelId }
 import ./timetable { Celsius, Change, MinuteOfDay, Setting }
 
-// The panels' names, highest rank first.
+// The panels' names, in the order of the `panels` line.
 pub type Roster { pub readonly names: List<Text>, ids: Map<Text, PanelId> }
 
 // A change can be paused just as its leader has sent out the messages of this stage.

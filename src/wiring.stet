@@ -113,7 +113,7 @@ pub fn Wiring.carries(self, from: PanelId, to: PanelId) -> Bool {
   @has_power(to) and @sockets[from].segment == @sockets[to].segment
 }
 
-// The groups of powered panels that can hear each other, in order of their top-ranked panels.
+// The groups of powered panels that can hear each other, in order of their first members.
 pub fn Wiring.connected_groups(self) -> List<Group> {
   claim are_apart(result)
   claim every group in result {
