@@ -19,7 +19,7 @@ pub spec fn has_effect(instruction: Instruction, was: Network, now: Network) -> 
       is_refused(now, was)
     }
     :resume => completes_attempts(now, was) and now.in_flight.is_empty()
-    :off(_) | :on(_) | :split(_) | :join | :auto(_) | :status =>
+    :off(_) | :on(_) | :split(_) | :join | :prefer(_) | :auto(_) | :status =>
       keeps_disks(now, was) and now.in_flight.items() == was.in_flight.items()
   }
 }
@@ -45,7 +45,7 @@ pub spec fn rewires(instruction: Instruction, was: Wiring, now: Wiring) -> Bool 
       and every id: PanelId { now.is_on(id) == (was.is_on(id) or group.has(id)) }
     :split(parts) => now.has_power_of(was) and (not are_apart(parts) or now.is_split_into(parts))
     :join => now.has_power_of(was) and now.is_split_into([])
-    :change(_, _, _) | :auto(_) | :resume | :status => now == was
+    :change(_, _, _) | :prefer(_) | :auto(_) | :resume | :status => now == was
   }
 }
 
@@ -63,7 +63,7 @@ pub spec fn disturbs(instruction: Instruction, group: Group, wiring: Wiring) -> 
     :off(dark) => any id in group.members { dark.has(id) }
     :change(leader, _, _) => any id in group.members { wiring.links(leader, id) }
     :resume => true
-    :on(_) | :split(_) | :join | :auto(_) | :status => false
+    :on(_) | :split(_) | :join | :prefer(_) | :auto(_) | :status => false
   }
 }
 

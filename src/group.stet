@@ -32,8 +32,6 @@ pub spec fn Group.only(self, is_kept: fn(PanelId) -> Bool) -> Group {
   Group { members: @members.filter(is_kept) }
 }
 
-pub fn Group.top_ranked(self) -> PanelId? { @members.first() }
-
 pub fn Group.votes_from(self, earlier: Group) -> Size {
   earlier.members.count(panel => @has(panel))
 }

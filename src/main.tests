@@ -123,6 +123,47 @@ test "auto is either on or off" with scenarios {
   })
 }
 
+test "the preferred panel leads the regroups, and is the last that may make changes"
+    with scenarios {
+  expect_transcript("preferred_stays_on")
+}
+
+test "after a regroup, the half with the preferred panel goes ahead" with scenarios {
+  expect_transcript("preferred_half")
+}
+
+test "status shows the ranking while it differs from the panels line" with scenarios {
+  expect_transcript("rankings")
+}
+
+test "the panel that was preferred before ranks second" with scenarios {
+  expect_transcript("second_ranked")
+}
+
+test "a panel can be preferred while it has no power" with scenarios {
+  expect_transcript("preferred_while_off")
+}
+
+test "the only panel can be preferred" with scenarios { expect_transcript("only_panel") }
+
+test "prefer takes just one panel, which has to be known" with scenarios {
+  opening = "> panels A B\nA and B may make changes.\n"
+    + "  Timetable 0 was installed on A and B.\n    This group has 2 of 2, a majority.\n\n"
+  with_tool(() => {
+    expect run_command("", input: "panels A B\nprefer B\nprefer Z\nstatus\n") == CommandResult {
+      exit_code: 1,
+      stdout: "{opening}> prefer B\nThe ranking is B and A.\n\n",
+      stderr: "majority: line 3: there's no panel called `Z`\n",
+    }
+
+    expect run_command("", input: "panels A B\nprefer A B\nstatus\n") == CommandResult {
+      exit_code: 1,
+      stdout: opening,
+      stderr: "majority: line 2: expected `prefer PANEL`\n",
+    }
+  })
+}
+
 test "an attempt binds even the leader that gave up on it" with scenarios {
   script = "panels A B C D E; split D E; change A 06:00 21 until attempt; off C; resume"
   with_tool(() => {
@@ -243,6 +284,6 @@ test "an empty script, a missing one, and help" with scenarios {
       == CommandResult { exit_code: 2, stderr: "majority: \"x\": no such file or folder\n" }
     help = run_command("--help").stdout
     expect help.contains("change PANEL HH:MM DEGREES") and help.contains("regroup PANEL")
-    expect help.contains("auto on, auto off")
+    expect help.contains("auto on, auto off") and help.contains("prefer PANEL")
   })
 }

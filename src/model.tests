@@ -12,13 +12,28 @@ pub type Command =
   | split(List<List<Int>>)  // with no parts, a join
   | change(leader: Int, hour: Int, degrees: Int, until: Pause?)
   | regroup(leader: Int, until: Pause?)
+  | prefer(Int)
   | auto(Bool)
   | resume
   | status
 
 // `number` is its place among all the changes that were entered, and `changes` is its timetable's
-// whole history, as hours and degrees, with none for a regroup.
-data Decision { number: Int, leader: Int, members: List<Int>, changes: List<(Int, Int)?> }
+// whole history, as hours and degrees, with none for a regroup. `preferred` is every panel that had
+// been preferred when it was entered.
+data Decision {
+  number: Int,
+  leader: Int,
+  members: List<Int>,
+  changes: List<(Int, Int)?>,
+  preferred: List<Int> = [],
+}
+
+fn Decision.top(self) -> Int { ranked(@members, @preferred)[0] }
+
+// The panel that was preferred last comes first, and those that never were come last.
+fn ranked(ids: [Int], preferred: [Int]) -> List<Int> {
+  ids.sorted_by(id => -(preferred.find_last_where(each => each == id) else -1))
+}
 
 data Building {
   is_on: Bool = true,
@@ -34,6 +49,7 @@ pub type Model {
   entered: Int = 0,
   paused: List<(Pause, Decision)> = [],
   is_auto: Bool = false,
+  preferred: List<Int> = [],  // oldest first
 }
 
 pub fn Model.new(count: Int) -> Model {
@@ -45,6 +61,10 @@ pub fn Model.play(edit self, command: Command) -> List<Text> {
   match command {
     :change(leader, hour, degrees, until) => return @change(leader, (hour, degrees), until)
     :regroup(leader, until) => return @change(leader, none, until)
+    :prefer(id) => {
+      @preferred.push(id)
+      return [@describe_ranking()]
+    }
     :auto(is_auto) => {
       @is_auto = is_auto
       return if is_auto { [auto_is_on] + @keep_up() } else { ["Automatic regrouping is off."] }
@@ -71,7 +91,8 @@ fn Model.keep_up(edit self) -> List<Text> {
     if group.first() != id or not @may_change(group) or @is_settled(group) { continue }
     if not @paused.is_empty() { return ["The regroup waits for resume."] }
     explained = @describe_group(group).size
-    return ["{panel_names[id]} starts a regroup."] + @change(id, none, none)[explained..]
+    leader = ranked(group, @preferred)[0]
+    return ["{panel_names[leader]} starts a regroup."] + @change(leader, none, none)[explained..]
   }
 
   []
@@ -101,7 +122,7 @@ fn Model.attempts(self, group: [Int]) -> List<Decision> {
   remembered.filter(attempt => attempt.number > since).sorted_by(attempt => attempt.number)
 }
 
-// The highest-ranked of the group that the attempt needed, and that never recorded it.
+// The first of the group that the attempt needed, and that never recorded it.
 fn Model.witness(self, group: [Int], attempt: Decision) -> Int? {
   group.first_where(id => attempt.members.has(id) and not @buildings[id].attempts.has(attempt))
 }
@@ -113,8 +134,7 @@ fn Model.unresolved(self, group: [Int]) -> List<Decision> {
 fn Model.may_change(self, group: [Int]) -> Bool {
   ([@last_change(group)] + @unresolved(group)).all(earlier => {
     twice = 2 * group.count(id => earlier.members.has(id))
-    twice > earlier.members.size
-      or (twice == earlier.members.size and group.has(earlier.members[0]))
+    twice > earlier.members.size or (twice == earlier.members.size and group.has(earlier.top()))
   })
 }
 
@@ -138,7 +158,14 @@ fn Model.change(edit self, leader: Int, change: (Int, Int)?, until: Pause?) -> L
     changes = attempt.changes
   }
 
-  decision = Decision { number: @entered, leader, members, changes: changes + [change] }
+  decision = Decision {
+    number: @entered,
+    leader,
+    members,
+    changes: changes + [change],
+    preferred: @preferred,
+  }
+
   @buildings[leader].leading = decision
   if until != :attempt { lines += @deliver(:attempt, decision) }
   if until is some(pause) {
@@ -217,8 +244,15 @@ fn Building.commit(edit self, decision: Decision) -> Text {
   "committed {timetable_of(decision)}"
 }
 
+fn Model.ranking(self) -> List<Int> {
+  ranked(List.filled_by(@buildings.size, id => id), @preferred)
+}
+
+fn Model.describe_ranking(self) -> Text { "The ranking is {listed(@ranking())}." }
+
 fn Model.describe_buildings(self) -> List<Text> {
   var lines = List<Text>()
+  if not @ranking().is_sorted() { lines.push(@describe_ranking()) }
   for id, building in @buildings {
     power = if building.is_on { "on" } else { "off" }
     lines.push("{panel_names[id]} is {power}, with {timetable_of(building.last)}.")
@@ -243,12 +277,12 @@ fn Model.describe_group(self, group: [Int]) -> List<Text> {
   var lines: List<Text> = [
     "{listed(group)} {if may { "may" } else { "may not" }} make changes.",
     "  Timetable {last.changes.size} was {how} {listed(last.members)}.",
-    share(group, last.members),
+    share(group, last),
   ]
 
   for attempt in @unresolved(group) {
     lines.push("  {title(attempt)}, among {listed(attempt.members)}, may have succeeded.")
-    lines.push(share(group, attempt.members))
+    lines.push(share(group, attempt))
   }
 
   for attempt in @attempts(group) {
@@ -264,12 +298,13 @@ fn Model.describe_group(self, group: [Int]) -> List<Text> {
   lines
 }
 
-fn share(group: [Int], earlier: [Int]) -> Text {
+fn share(group: [Int], decision: Decision) -> Text {
+  earlier = decision.members
   present = group.count(id => earlier.has(id))
-  top = "the top-ranked {panel_names[earlier[0]]}"
+  top = "the top-ranked {panel_names[decision.top()]}"
   judgement = match (2 * present - earlier.size).sign() {
     1 => "a majority"
-    0 if group.has(earlier[0]) => "exactly half, with {top}"
+    0 if group.has(decision.top()) => "exactly half, with {top}"
     0 => "exactly half, but lacks {top}"
     else => "which is too few"
   }

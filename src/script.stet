@@ -15,6 +15,7 @@ pub type Instruction =
   | split(List<Group>)
   | join
   | change(leader: PanelId, Change, until: Stage?)
+  | prefer(PanelId)
   | auto(is_on: Bool)
   | resume
   | status
@@ -99,6 +100,8 @@ pub fn Instruction.parse(words: [Text], roster: Roster) -> Instruction {
     "split" => :split(parse_parts(operands, roster))
     "change" => parse_change(operands, roster)
     "regroup" => parse_regroup(operands, roster)
+    "prefer" if operands is [name] => :prefer(roster.id_of(name))
+    "prefer" => fail Mistake.usage("prefer PANEL")
     "auto" if operands is ["on" | "off"] => :auto(operands[0] == "on")
     "auto" => fail Mistake.usage("auto on|off")
     "join" if operands.is_empty() => :join

@@ -20,31 +20,36 @@ test parse {
   "regroup Č"                     => :change(2, :regroup, none)
   "regroup A until attempt"       => :change(0, :regroup, :attempt)
   "regroup B until commit"        => :change(1, :regroup, :commit)
+  "prefer Č"                      => :prefer(2)
   "auto on"                       => :auto(true)
   "auto off"                      => :auto(false)
   "resume"                        => :resume
 }
 
 test complaint {
-  "off"                  => "expected `off PANEL...`"
-  "on"                   => "expected `on PANEL...`"
-  "change A 06:00"       => "expected `change PANEL HH:MM DEGREES [until attempt|commit]`"
-  "change A 24:00 20"    => "`24:00` isn't a time from 00:00 to 23:59"
-  "regroup"              => "expected `regroup PANEL [until attempt|commit]`"
-  "regroup A B"          => "expected `regroup PANEL [until attempt|commit]`"
-  "regroup A 06:00 20"   => "expected `regroup PANEL [until attempt|commit]`"
-  "regroup D"            => "there's no panel called `D`"
-  "auto"                 => "expected `auto on|off`"
-  "auto ON"              => "expected `auto on|off`"
-  "auto on A"            => "expected `auto on|off`"
-  "on D"                 => "there's no panel called `D`"
-  "split"                => "expected `split PANEL... [| PANEL...]...`"
-  "split A |"            => "expected `split PANEL... [| PANEL...]...`"
-  "split A B | B"        => "`B` is named twice"
-  "join A"               => "expected `join`"
-  "panels D"             => "the panels have been named already"
-  "heat"                 => "`heat` isn't an instruction (see --help)"
-  "change A 06:00 18.25" => "`18.25` isn't a temperature such as 21 or 18.5"
+  "off"                   => "expected `off PANEL...`"
+  "on"                    => "expected `on PANEL...`"
+  "change A 06:00"        => "expected `change PANEL HH:MM DEGREES [until attempt|commit]`"
+  "change A 24:00 20"     => "`24:00` isn't a time from 00:00 to 23:59"
+  "regroup"               => "expected `regroup PANEL [until attempt|commit]`"
+  "regroup A B"           => "expected `regroup PANEL [until attempt|commit]`"
+  "regroup A 06:00 20"    => "expected `regroup PANEL [until attempt|commit]`"
+  "regroup D"             => "there's no panel called `D`"
+  "prefer"                => "expected `prefer PANEL`"
+  "prefer A B"            => "expected `prefer PANEL`"
+  "prefer A until commit" => "expected `prefer PANEL`"
+  "prefer D"              => "there's no panel called `D`"
+  "auto"                  => "expected `auto on|off`"
+  "auto ON"               => "expected `auto on|off`"
+  "auto on A"             => "expected `auto on|off`"
+  "on D"                  => "there's no panel called `D`"
+  "split"                 => "expected `split PANEL... [| PANEL...]...`"
+  "split A |"             => "expected `split PANEL... [| PANEL...]...`"
+  "split A B | B"         => "`B` is named twice"
+  "join A"                => "expected `join`"
+  "panels D"              => "the panels have been named already"
+  "heat"                  => "`heat` isn't an instruction (see --help)"
+  "change A 06:00 18.25"  => "`18.25` isn't a temperature such as 21 or 18.5"
 }
 
 type Piece = letter | hash | bar | space

@@ -1,10 +1,11 @@
 // Carries out a script's instructions on a network, and says what came of each.
 part effects, regrouping, runs
 
-import ./explain { attempt_name, change_noun, timetable_text, verdict_lines }
+import ./explain { attempt_name, change_noun, names, timetable_text, verdict_lines }
 import ./group { Group, PanelId, same_members, survives_one_loss }
 import ./memory { Memory, Session }
 import ./network { Network, everyone_is_entitled, holds_only_attempted, is_settled, may_change }
+import ./ranking { Ranking }
 import ./relay {
   completes_attempts, is_complete, is_entitled, is_granted, is_paused, is_quiet, is_refused,
   nothing_left_to_deliver, spares_others, stays_under_way, waiting,
@@ -37,7 +38,7 @@ fn prompts_regroup(instruction: Instruction) -> Bool {
   match instruction {
     :auto(is_on) => is_on
     :off(_) | :on(_) | :split(_) | :join | :resume => true
-    :change(_, _, _) | :status => false
+    :change(_, _, _) | :prefer(_) | :status => false
   }
 }
 
@@ -52,6 +53,10 @@ fn Simulation.carry_out(edit self, instruction: Instruction) -> List<Text> {
   match instruction {
     :change(leader, change, until) => return @change(leader, change, until)
     :resume => return @resume()
+    :prefer(panel) => {
+      @network.prefer(panel)
+      return [@explain_ranking()]
+    }
     :auto(is_on) => {
       @is_automatic = is_on
       return [@explain_mode()]
@@ -78,15 +83,21 @@ fn Simulation.catch_up(edit self) -> List<Text> {
   if @network.has_settled(verdict) { return [] }
   if not @network.in_flight.is_empty() { return ["The regroup waits for resume."] }
 
-  leader = verdict.group.top_ranked() else panic("a connected group has members")
+  leader = @network.ranking.top_of(verdict.group) else panic("a connected group has members")
   story = relay.enter(edit @network, leader, :regroup, none)
   proof change_settles_its_group(old @network, @network, leader, :regroup, none)
   ["{@roster.names[leader]} starts a regroup."] + story.lines(@roster)
 }
 
 fn Simulation.status(self) -> List<Text> {
-  lines = @explain_panels() + @explain_groups()
-  if @is_automatic { [@explain_mode()] + lines } else { lines }
+  var lines = List<Text>()
+  if @is_automatic { lines.push(@explain_mode()) }
+  if @network.ranking != Ranking.new(@roster.names.size) { lines.push(@explain_ranking()) }
+  lines + @explain_panels() + @explain_groups()
+}
+
+fn Simulation.explain_ranking(self) -> Text {
+  "The ranking is {names(@roster, @network.ranking.order)}."
 }
 
 fn Simulation.explain_mode(self) -> Text {

@@ -18,6 +18,7 @@ fn line_for(command: Command) -> Text {
     :change(leader, hour, degrees, until) =>
       "change {panel_names[leader]} {hour}:00 {degrees}{ending(until)}"
     :regroup(leader, until) => "regroup {panel_names[leader]}{ending(until)}"
+    :prefer(id) => "prefer {panel_names[id]}"
     :auto(is_on) => if is_on { "auto on" } else { "auto off" }
     :resume => "resume"
     :status => "status"
@@ -46,7 +47,7 @@ fn random_script(edit rng: random.Rng, panel_count: Int) -> List<Command> {
   while script.size < 80 {
     one = rng.below(panel_count)
     several = everyone.filter(id => id == one or rng.chance(0.2))
-    match rng.below(17) {
+    match rng.below(19) {
       0 | 1 => script.push(:off(several))
       2 => script.push(:on(several))
       3 => script += [:on(everyone), :split([])]
@@ -58,6 +59,7 @@ fn random_script(edit rng: random.Rng, panel_count: Int) -> List<Command> {
       }
       7..=9 => script.push(:resume)
       10 => script.push(:auto(rng.chance(0.4)))
+      11 | 12 => script.push(:prefer(one))
       else => {
         until: Pause? = if rng.chance(0.2) { none } else { rng.choice(Pause.all) }
         change = Command.change(one, rng.below(24), script.size, until)
@@ -78,7 +80,7 @@ test "the simulation agrees with a plain model" (seed: u64) {
 
 test "the random scripts reach every kind of reason and outcome" {
   var rng = random.new(1), printed = ""
-  for _ in 0..20 { printed += compare(6, random_script(edit rng, 6)).join("\n") }
+  for _ in 0..40 { printed += compare(6, random_script(edit rng, 6)).join("\n") }
   kinds = [
     "a majority.",
     "with the top-ranked",
@@ -104,6 +106,9 @@ test "the random scripts reach every kind of reason and outcome" {
     "B starts a regroup",
     "starts a regroup.\nThe regroup builds on",
     "waits for resume",
+    "with the top-ranked F",
+    "lacks the top-ranked F",
+    "F starts a regroup",
   ]
 
   expect kinds.filter(kind => not printed.contains(kind)).is_empty()
@@ -166,4 +171,29 @@ test "with automatic regrouping, the others can go dark in any order" (seed: u64
   outages = others.map(id => Command.off([id]))
   printed = compare(6, [Command.auto(true)] + outages + [:change(0, 6, 21, none)])
   expect printed.last() == "A committed timetable 6: 06:00 21°C."
+}
+
+test "a paused change keeps the ranking that it was entered under" {
+  printed = compare(2, [
+    :prefer(1),
+    :change(0, 6, 21, each(Pause.attempt, Pause.commit)),
+    :prefer(0),
+    :resume,
+    :off([0]),
+  ])
+
+  expect printed.has("    This group has 1 of 2, exactly half, with the top-ranked B.")
+}
+
+test "a split that interrupts a new ranking doesn't let both halves go ahead" {
+  printed = compare(4, [
+    :prefer(3),
+    :regroup(each(0, 3), each(Pause.attempt, Pause.commit)),
+    :split([[0, 1]]),
+    :resume,
+    :change(0, 6, 18, none),
+    :change(3, 6, 21, none),
+  ])
+
+  expect printed.count(line => line.contains("committed") and line.contains("06:00")) <= 1
 }
