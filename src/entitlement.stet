@@ -30,11 +30,13 @@ pub spec fn resolves(id: PanelId, memory: Memory, attempt: Session) -> Bool {
     or (attempt.group.has(id) and every kept in memory.attempts { kept.round != attempt.round })
 }
 
-// Its members all hold the same timetable, which just they decided, and remember no attempt.
-pub spec fn is_settled(group: Group, memories: [Memory]) -> Bool {
+// Its members all hold the same timetable, which just they decided, and remember no attempt. A
+// tie between its halves would go by this ranking.
+pub spec fn is_settled(group: Group, memories: [Memory], ranking: Ranking) -> Bool {
   every id in group.members {
     memories.get(id) is some(memory)
       and memory.committed.group == group
+      and ranking.top_of(group) == memory.committed.top_ranked
       and memory.attempts.is_empty()
       and every other in group.members { memories.get(other)?.committed == memory.committed }
   }

@@ -20,7 +20,7 @@ import ./simulation { Simulation }
 //   regroup PANEL                 enter a change that sets nothing, to renew the deciding group
 //   regroup ... until attempt     pause it as a change is paused, or with until commit
 //   prefer PANEL                  rank it first, for the changes and regroups that follow
-//   auto on, auto off             regroup automatically after outages and repairs, or stop that
+//   auto on, auto off             regroup automatically after outages, repairs and prefer, or not
 //   resume                        deliver the paused messages where they can still arrive
 //   status                        show what each panel remembers
 //

@@ -146,6 +146,31 @@ test "a panel can be preferred while it has no power" with scenarios {
 
 test "the only panel can be preferred" with scenarios { expect_transcript("only_panel") }
 
+test "with automatic regrouping, prefer starts a regroup if it moves a group's tie" with scenarios {
+  with_tool(() => {
+    regrouped: List<Text> = [
+      "B starts a regroup.",
+      "A and B recorded B's attempt at timetable 1.",
+      "A and B committed timetable 1: no heating.",
+    ]
+
+    expect last_answer("panels A B; auto on; prefer B") == ["The ranking is B and A."] + regrouped
+    expect last_answer("panels A B; prefer B; auto on")
+      == ["Automatic regrouping is on."] + regrouped
+    expect last_answer("panels A B; auto on; prefer A") == ["The ranking is A and B."]
+    expect last_answer("panels A B C; auto on; off C; prefer C") == ["The ranking is C, A and B."]
+  })
+}
+
+test "the regroup for a new ranking waits for a paused change" with scenarios {
+  script = "panels A B; auto on; change A 06:00 21 until commit; prefer B"
+  with_tool(() => {
+    expect last_answer(script) == ["The ranking is B and A.", "The regroup waits for resume."]
+    expect last_answer("{script}; resume; off A; change B 22:00 16").last()
+      == "B committed timetable 4: 06:00 21°C, 22:00 16°C."
+  })
+}
+
 test "prefer takes just one panel, which has to be known" with scenarios {
   opening = "> panels A B\nA and B may make changes.\n"
     + "  Timetable 0 was installed on A and B.\n    This group has 2 of 2, a majority.\n\n"

@@ -63,7 +63,7 @@ pub fn Model.play(edit self, command: Command) -> List<Text> {
     :regroup(leader, until) => return @change(leader, none, until)
     :prefer(id) => {
       @preferred.push(id)
-      return [@describe_ranking()]
+      return [@describe_ranking()] + @keep_up()
     }
     :auto(is_auto) => {
       @is_auto = is_auto
@@ -102,6 +102,7 @@ fn Model.is_settled(self, group: [Int]) -> Bool {
   held = Set.of(group.map(id => @buildings[id].last)).keys()
   held.size == 1
     and held[0].members == group
+    and held[0].top() == ranked(group, @preferred)[0]
     and group.all(id => @buildings[id].attempts.is_empty())
 }
 

@@ -136,12 +136,13 @@ pub fn Network.verdicts(self) -> List<Verdict> {
 // Whether the group that the verdict is on has nothing to gain from a regroup.
 pub fn Network.has_settled(self, verdict: Verdict) -> Bool {
   proved require @is_verdict_on(verdict.group, verdict)
-  claim result == is_settled(verdict.group, @memories())
+  claim result == is_settled(verdict.group, @memories(), @ranking)
 
   proof {
     prove every panel in @panels { @ledger.backs(panel.memory) }
   }
 
+  if @ranking.top_of(verdict.group) != verdict.committed.top_ranked { return false }
   verdict.committed.group == verdict.group and verdict.group.members.all(id => {
     memory = @panels[id].memory
     memory.committed.round == verdict.committed.round and memory.attempts.is_empty()

@@ -19,7 +19,8 @@ pub spec fn plays_out(
 }
 
 pub spec fn may_regroup(instruction: Instruction, is_automatic: Bool) -> Bool {
-  is_automatic and instruction is :auto(true) | :off(_) | :on(_) | :split(_) | :join | :resume
+  is_automatic
+    and instruction is :auto(true) | :off(_) | :on(_) | :split(_) | :join | :resume | :prefer(_)
 }
 
 // If nothing is paused and a group is out of date, it regroups. Otherwise nothing happens at all.
@@ -34,7 +35,7 @@ pub spec fn catches_up(was: Network, now: Network) -> Bool {
 // The top-ranked member of a group that needed a regroup has led just one, to the end.
 pub spec fn has_regrouped(was: Network, now: Network, leader: PanelId) -> Bool {
   needs_regroup(was, leader)
-    and every id in was.group_of(leader).members { leader <= id }
+    and was.ranking.top_of(was.group_of(leader)) == leader
     and is_granted(now, was, leader, :regroup, none)
     and spares_others(now, was, leader)
     and now.attempted == was.attempted + [Change.regroup]
@@ -48,7 +49,8 @@ pub spec fn is_up_to_date(network: Network) -> Bool {
 }
 
 pub spec fn needs_regroup(network: Network, panel: PanelId) -> Bool {
-  is_entitled(network, panel) and not is_settled(network.group_of(panel), network.memories())
+  is_entitled(network, panel)
+    and not is_settled(network.group_of(panel), network.memories(), network.ranking)
 }
 
 // Rule 10 of NOTES.md.
@@ -74,7 +76,10 @@ proof fn change_settles_its_group(
 
   nothing_left_to_deliver(now, 0)
   prove every attempt: Session {
-    if is_complete(attempt, now.memories()) { is_settled(attempt.group, now.memories()) }
+    if is_complete(attempt, now.memories())
+        and now.ranking.top_of(attempt.group) == attempt.top_ranked {
+      is_settled(attempt.group, now.memories(), now.ranking)
+    }
   } by {
     complete_is_settled(now, attempt)
   }
@@ -89,7 +94,7 @@ proof fn change_settles_its_group(
       if was.wiring.links(leader, panel) {
         same_members(was.group_of(panel), was.group_of(leader))
       } else {
-        only_members_matter(was.group_of(panel), was.memories(), now.memories())
+        only_members_matter(was.group_of(panel), was.memories(), now.memories(), now.ranking)
       }
     }
   }
@@ -97,15 +102,16 @@ proof fn change_settles_its_group(
 
 proof fn complete_is_settled(network: Network, attempt: Session) {
   require is_complete(attempt, network.memories())
-  claim is_settled(attempt.group, network.memories())
+  require network.ranking.top_of(attempt.group) == attempt.top_ranked
+  claim is_settled(attempt.group, network.memories(), network.ranking)
 
   prove every id in attempt.group.members { network.panels[id].memory.attempts.is_empty() }
 }
 
-proof fn only_members_matter(group: Group, was: [Memory], now: [Memory]) {
+proof fn only_members_matter(group: Group, was: [Memory], now: [Memory], ranking: Ranking) {
   require was.size == now.size, every id in group.members { was.get(id) == now.get(id) }
   claim may_change(group, now) == may_change(group, was)
-  claim is_settled(group, now) == is_settled(group, was)
+  claim is_settled(group, now, ranking) == is_settled(group, was, ranking)
 }
 
 // The verdicts that allow a change are those on the entitled groups.

@@ -37,8 +37,8 @@ pub fn Simulation.run(edit self, instruction: Instruction) -> List<Text> {
 fn prompts_regroup(instruction: Instruction) -> Bool {
   match instruction {
     :auto(is_on) => is_on
-    :off(_) | :on(_) | :split(_) | :join | :resume => true
-    :change(_, _, _) | :prefer(_) | :status => false
+    :off(_) | :on(_) | :split(_) | :join | :resume | :prefer(_) => true
+    :change(_, _, _) | :status => false
   }
 }
 

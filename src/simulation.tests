@@ -2,6 +2,7 @@
 import random
 import ./model { Command, Model, Pause, panel_names }
 import ./script { words_of }
+import ./timetable { Setting }
 
 fn spelled(panels: [Int]) -> Text { panels.map(id => panel_names[id]).join(" ") }
 
@@ -196,4 +197,27 @@ test "a split that interrupts a new ranking doesn't let both halves go ahead" {
   ])
 
   expect printed.count(line => line.contains("committed") and line.contains("06:00")) <= 1
+}
+
+test "whichever of five panels is preferred, it outlasts the others in any order" {
+  var order = List<Int>(), left: List<Int> = [0, 1, 2, 3, 4]
+  while not left.is_empty() { order.push(left.remove(each(0..left.size))) }
+  (outages, last) = (order[..4].map(id => Command.off([id])), order[4])
+  printed = compare(5, [Command.auto(true), :prefer(last)] + outages + [:change(last, 6, 21, none)])
+  expect printed.last() is some(line)
+    and line.starts_with("{panel_names[last]} committed")
+    and line.ends_with(": 06:00 21°C.")
+}
+
+fn Simulation.settings(self) -> List<List<Setting>> {
+  @network.panels.map(panel => panel.memory.committed.timetable.settings)
+}
+
+test "whatever came before, prefer alters no panel's settings" (seed: u64) {
+  var rng = random.new(seed), simulation = Simulation.new(Roster.parse(["panels"] + panel_names))
+  for command in random_script(edit rng, panel_names.size) {
+    before = simulation.settings()
+    _ = simulation.run(Instruction.parse(words_of(line_for(command)), simulation.roster))
+    if command is :prefer(_) { expect simulation.settings() == before }
+  }
 }
