@@ -5,6 +5,7 @@ pub spec fn carries_out(instruction: Instruction, was: Network, now: Network) ->
   has_effect(instruction, was, now)
     and now.attempted == was.attempted + allowed_by(instruction, was)
     and rewires(instruction, was.wiring, now.wiring)
+    and reranks(instruction, was.ranking, now.ranking)
     and spares_paused_changes(instruction, was, now)
 }
 
@@ -47,6 +48,13 @@ pub spec fn rewires(instruction: Instruction, was: Wiring, now: Wiring) -> Bool 
     :join => now.has_power_of(was) and now.is_split_into([])
     :change(_, _, _) | :prefer(_) | :auto(_) | :resume | :status => now == was
   }
+}
+
+// Only `prefer` changes the ranking. It moves its panel to the top, and the others keep their
+// order.
+pub spec fn reranks(instruction: Instruction, was: Ranking, now: Ranking) -> Bool {
+  :prefer(panel) = instruction else return now == was
+  now.order == [panel] + was.order.filter(other => other != panel)
 }
 
 // A paused change waits for `resume`, unless a member loses power or is asked about another change.

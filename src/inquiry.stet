@@ -9,6 +9,7 @@ pub spec fn has_gathered(now: Network, start: Network, leader: PanelId, change: 
   some(gathering) = gathering_at(now, leader) else return false
   group = start.group_of(leader)
   gathering.change == change
+    and gathering.ranking == start.ranking
     and are_reports_of(group, start.memories(), gathering.reports)
     and now.in_flight.size == start.in_flight.size
     and has_only_asked(now, start, leader)
@@ -44,6 +45,7 @@ spec fn Inquiry.is_open(self, now: Network) -> Bool {
   @reaches(@leader)
     and has_only_asked(now, @start, @leader)
     and gathering.change == @change
+    and gathering.ranking == @start.ranking
     and round == now.panels[@leader].promised
     and round.number <= @ceiling
     and every panel in now.panels { panel.promised <= round or panel.promised.number < @ceiling }
@@ -93,6 +95,7 @@ proof fn inquiry_opens(inquiry: Inquiry, now: Network, reaction: Reaction) {
     reaction,
   )
   require now.wiring == inquiry.start.wiring, now.everyone == inquiry.start.everyone
+  require now.ranking == inquiry.start.ranking
   require every panel in now.panels { panel.promised.number < inquiry.ceiling }
   claim inquiry.is_open(now)
 }

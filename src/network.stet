@@ -29,6 +29,7 @@ pub type Network {
 }
   claim @wiring.panel_count() == @panels.size
   claim every id: PanelId { @everyone.has(id) == (id < @panels.size) }
+  claim every id: PanelId { @ranking.order.has(id) == (id < @panels.size) }
   claim @ledger.is_valid()
   claim @ledger.installed.group == @everyone
     and every id, _ in @ledger.promises { id < @panels.size }
@@ -62,7 +63,11 @@ pub fn Network.switch_on(edit self, panel: PanelId) { @wiring.set_power(panel, t
 
 pub fn Network.split(edit self, parts: [Group]) { @wiring.split(parts) }
 
-pub fn Network.prefer(edit self, panel: PanelId) { @ranking.prefer(panel) }
+pub fn Network.prefer(edit self, panel: PanelId) {
+  require panel < @panels.size
+
+  @ranking.prefer(panel)
+}
 
 pub fn Network.request(edit self, leader: PanelId, change: Change) -> Reaction {
   require @wiring.has_power(leader)

@@ -20,7 +20,8 @@ pub spec fn is_granted(
   }
 }
 
-// It's by the leader's whole group, ends with the change, and is newer than what any member had.
+// It's by the leader's whole group, goes by the ranking as it is, ends with the change, and is
+// newer than what any member had.
 pub spec fn is_attempt_at(
   attempt: Session,
   start: Network,
@@ -29,6 +30,7 @@ pub spec fn is_attempt_at(
 ) -> Bool {
   attempt.round.leader == leader
     and attempt.group == start.group_of(leader)
+    and start.ranking.top_of(attempt.group) == attempt.top_ranked
     and attempt.timetable.history.last() == change
     and attempt.timetable.reflects(change)
     and every id, memory in start.memories() {
@@ -64,7 +66,7 @@ proof fn leader_decides(
 ) {
   require is_quiet(start), start.wiring.is_on(leader), has_gathered(was, start, leader, change)
   require now.took_step(was, leader, :timed_out, reaction), now.follows(was)
-  require now.wiring == was.wiring, now.everyone == was.everyone
+  require now.wiring == was.wiring, now.everyone == was.everyone, now.ranking == was.ranking
 
   spec paused = start.in_flight.size
   claim is_quiet(now) and keeps_setup(now, start, paused)

@@ -19,5 +19,12 @@ pub fn Ranking.prefer(edit self, panel: PanelId) {
 
 // The member that comes before all the others.
 pub fn Ranking.top_of(self, group: Group) -> PanelId? {
+  claim (result is none) == not @order.any(panel => group.has(panel))
+  claim if result is some(top) {
+    group.has(top) and any place in 0..@order.size {
+      @order[place] == top and every above in @order[..place] { not group.has(above) }
+    }
+  }
+
   @order.first_where(panel => group.has(panel))
 }

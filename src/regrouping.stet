@@ -40,6 +40,7 @@ pub spec fn has_regrouped(was: Network, now: Network, leader: PanelId) -> Bool {
     and spares_others(now, was, leader)
     and now.attempted == was.attempted + [Change.regroup]
     and now.wiring == was.wiring
+    and now.ranking == was.ranking
     and now.in_flight.is_empty()
 }
 
@@ -68,6 +69,7 @@ proof fn change_settles_its_group(
 ) {
   require was.wiring.is_on(leader), is_granted(now, was, leader, change, until)
   require spares_others(now, was, leader), now.wiring == was.wiring, now.in_flight.is_empty()
+  require now.ranking == was.ranking
   claim every panel: PanelId {
     if needs_regroup(now, panel) {
       needs_regroup(was, panel) and not was.wiring.links(leader, panel)

@@ -64,6 +64,7 @@ pub fn resume(edit network: Network) -> Story {
   claim network.follows(old network)
   claim is_quiet(network) and network.in_flight.is_empty()
   claim network.wiring == old network.wiring and network.attempted == old network.attempted
+  claim network.ranking == old network.ranking
   claim completes_attempts(network, old network)
 
   var story = Story.new()
@@ -187,9 +188,10 @@ spec fn has_relayed(now: Network, was: Network, paused: Size, reaction: Reaction
     }
 }
 
-// It has the same wiring, and the same paused messages.
+// It has the same wiring and ranking, and the same paused messages.
 pub spec fn keeps_setup(now: Network, was: Network, paused: Size) -> Bool {
   now.wiring == was.wiring
+    and now.ranking == was.ranking
     and now.everyone == was.everyone
     and paused <= min(now.in_flight.size, was.in_flight.size)
     and now.in_flight.items()[..paused] == was.in_flight.items()[..paused]

@@ -77,15 +77,17 @@ pub fn changes_go_on_as_panels_go_dark(
   var simulation = Simulation.new(roster)
   spec var are_all_committed = true
   for (panel, change) in outages {
-    invariant are_all_committed and is_in_step(simulation.network) and not simulation.is_automatic
+    invariant are_all_committed
+      and is_in_step(simulation.network, 0)
+      and not simulation.is_automatic
 
     spec before = simulation.network
     outage = Instruction.off(Group.of([panel]))
     _ = simulation.run(outage)
     spec after = simulation.network
-    proof one_outage_leaves_it_entitled(before, after, outage, panel)
+    proof one_outage_leaves_it_entitled(before, after, 0, outage, panel)
     _ = simulation.run(:change(0, change, none))
-    proof change_brings_it_in_step(after, simulation.network, change)
+    proof change_brings_it_in_step(after, simulation.network, 0, change)
     spec are_all_committed =
       are_all_committed and all_have_committed(simulation.network, after, change)
   }
@@ -111,46 +113,63 @@ pub fn automatic_regrouping_keeps_up(roster: Roster, script: [Instruction]) -> P
 
 // After any script, everything is resumed and repaired, with automatic regrouping on. The buildings
 // then go dark one by one, in any order that spares the top-ranked panel, with no change in
-// between. All the panels that still have power commit the next change.
+// between. All the panels that still have power commit the next change. Unless the script preferred
+// a panel, the top-ranked one is the first that was named.
 pub fn regroups_go_on_as_panels_go_dark(
   roster: Roster,
   script: [Instruction],
   outages: [PanelId],
   change: Change,
 ) -> ProofOnly<Bool> {
-  require not roster.names.is_empty(), outages.all(panel => 0 < panel < roster.names.size)
+  require not roster.names.is_empty(), outages.all(panel => panel < roster.names.size)
   claim result
 
   var simulation = Simulation.new(roster)
-  for instruction in script {
+  for done, instruction in script {
     invariant simulation.network.panels.size == roster.names.size
+    invariant simulation.network.ranking.order.first() == 0
+      or script[..done].any(each => each is :prefer(_))
 
     _ = simulation.run(instruction)
   }
 
+  top = simulation.network.ranking.order[0]
   _ = simulation.run(:resume)
   _ = simulation.run(:auto(true))
   _ = simulation.run(:on(simulation.network.everyone))
   spec powered = simulation.network
   _ = simulation.run(:join)
-  proof repair_brings_it_in_step(powered, simulation.network)
-  for panel in outages {
-    invariant simulation.is_automatic and simulation.network.in_flight.is_empty()
-    invariant is_in_step(simulation.network)
+  proof repair_brings_it_in_step(powered, simulation.network, top)
+  outlasts = simulation.outlasts_the_others(top, outages, change)
+  proof_only(outlasts and (top == 0 or script.any(each => each is :prefer(_))))
+}
 
-    spec before = simulation.network
+// Shuts off these panels one by one, but never the top-ranked one, and then enters a change there.
+// It and every other panel that still has power commit the change.
+fn Simulation.outlasts_the_others(
+  edit self,
+  top: PanelId,
+  outages: [PanelId],
+  change: Change,
+) -> ProofOnly<Bool> {
+  proved require @is_automatic and @network.in_flight.is_empty() and is_in_step(@network, top)
+  claim result
+
+  for panel in outages {
+    invariant @is_automatic and @network.in_flight.is_empty() and is_in_step(@network, top)
+
+    if panel == top { continue }
+    spec before = @network
     outage = Instruction.off(Group.of([panel]))
-    _ = simulation.run(outage)
-    proof outage_keeps_it_in_step(before, simulation.network, outage, panel)
+    _ = @run(outage)
+    proof outage_keeps_it_in_step(before, @network, top, outage, panel)
   }
 
-  spec dark = simulation.network
-  proof in_step_is_entitled(dark)
-  _ = simulation.run(:change(0, change, none))
-  proof change_brings_it_in_step(dark, simulation.network, change)
-  proof_only(
-    all_have_committed(simulation.network, dark, change) and simulation.network.wiring.is_on(0)
-  )
+  spec dark = @network
+  proof in_step_is_entitled(dark, top)
+  _ = @run(:change(top, change, none))
+  proof change_brings_it_in_step(dark, @network, top, change)
+  proof_only(all_have_committed(@network, dark, change) and @network.wiring.is_on(top))
 }
 
 // Every panel with power now has a newer timetable, with the change in it.
@@ -163,87 +182,104 @@ pub spec fn all_have_committed(now: Network, was: Network, change: Change) -> Bo
   }
 }
 
-// The panels with power are all linked, include the top-ranked one, and made the last change.
-spec fn is_in_step(network: Network) -> Bool {
-  some(top) = network.panels.first() else return false
-  last = top.memory.committed
-  network.wiring.is_on(0)
+// The panels with power are all linked, include the top-ranked one, and made the last change under
+// a ranking that had it at the top.
+spec fn is_in_step(network: Network, top: PanelId) -> Bool {
+  some(panel) = network.panels.get(top) else return false
+  last = panel.memory.committed
+  network.wiring.is_on(top)
+    and leads_all(network, top)
+    and last.top_ranked == top
     and is_complete(last, network.memories())
     and every id: PanelId { last.group.has(id) == network.wiring.is_on(id) }
-    and every id in 0..network.panels.size { network.wiring.links(0, id) }
+}
+
+// The panel ranks first, and no split lies between it and any other.
+spec fn leads_all(network: Network, top: PanelId) -> Bool {
+  network.ranking.order.first() == top
+    and every id in 0..network.panels.size { network.wiring.links(top, id) }
 }
 
 proof fn one_outage_leaves_it_entitled(
   was: Network,
   now: Network,
+  top: PanelId,
   outage: Instruction,
   panel: PanelId,
 ) {
-  require is_in_step(was), panel != 0
+  require is_in_step(was, top), panel != top
   require outage is :off(dark) and every id in dark.members { id == panel }
   require keeps_disks(now, was), rewires(outage, was.wiring, now.wiring)
-  claim is_entitled(now, 0)
+  claim is_entitled(now, top)
 
-  last = was.panels[0].memory.committed
-  survives_one_loss(last.group, last.top_ranked, now.group_of(0), panel)
-  prove every id in now.group_of(0).members {
+  last = was.panels[top].memory.committed
+  survives_one_loss(last.group, top, now.group_of(top), panel)
+  prove every id in now.group_of(top).members {
     now.memories()[id].committed == last and now.memories()[id].has_nothing_after(last.round)
   }
 }
 
-proof fn change_brings_it_in_step(was: Network, now: Network, change: Change) {
-  require was.wiring.is_on(0), every id in 0..was.panels.size { was.wiring.links(0, id) }
-  require is_granted(now, was, 0, change, none), now.wiring == was.wiring
-  claim is_in_step(now) and all_have_committed(now, was, change)
+proof fn change_brings_it_in_step(was: Network, now: Network, top: PanelId, change: Change) {
+  require was.wiring.is_on(top), leads_all(was, top)
+  require is_granted(now, was, top, change, none),
+    now.wiring == was.wiring,
+    now.ranking == was.ranking
+  claim is_in_step(now, top) and all_have_committed(now, was, change)
 }
 
-proof fn in_step_is_entitled(network: Network) {
-  require is_in_step(network)
-  claim is_entitled(network, 0)
+proof fn in_step_is_entitled(network: Network, top: PanelId) {
+  require is_in_step(network, top)
+  claim is_entitled(network, top)
 
-  last = network.panels[0].memory.committed
-  survives_one_loss(last.group, last.top_ranked, network.group_of(0), 1)
-  prove every id in network.group_of(0).members {
+  last = network.panels[top].memory.committed
+  survives_one_loss(last.group, top, network.group_of(top), if top == 0 { 1 } else { 0 })
+  prove every id in network.group_of(top).members {
     network.memories()[id].committed == last
       and network.memories()[id].has_nothing_after(last.round)
   }
 }
 
-proof fn repair_brings_it_in_step(was: Network, now: Network) {
-  require not was.panels.is_empty(), every id in 0..was.panels.size { was.wiring.is_on(id) }
+proof fn repair_brings_it_in_step(was: Network, now: Network, top: PanelId) {
+  require was.ranking.order.first() == top, every id in 0..was.panels.size { was.wiring.is_on(id) }
   require was.in_flight.is_empty(), plays_out(:join, true, was, now)
-  claim is_in_step(now) and now.in_flight.is_empty()
+  claim is_in_step(now, top) and now.in_flight.is_empty()
 
   prove every between: Network {
-    if carries_out(:join, was, between) and catches_up(between, now) { is_in_step(now) }
+    if carries_out(:join, was, between) and catches_up(between, now) { is_in_step(now, top) }
   } by {
-    same_members(between.group_of(0), between.everyone)
+    same_members(between.group_of(top), between.everyone)
     everyone_is_entitled(between)
-    catching_up_brings_it_in_step(between, now)
+    catching_up_brings_it_in_step(between, now, top)
   }
 }
 
-proof fn outage_keeps_it_in_step(was: Network, now: Network, outage: Instruction, panel: PanelId) {
-  require is_in_step(was), panel != 0
+proof fn outage_keeps_it_in_step(
+  was: Network,
+  now: Network,
+  top: PanelId,
+  outage: Instruction,
+  panel: PanelId,
+) {
+  require is_in_step(was, top), panel != top
   require outage is :off(dark) and every id in dark.members { id == panel }
   require was.in_flight.is_empty(), plays_out(outage, true, was, now)
-  claim is_in_step(now) and now.in_flight.is_empty()
+  claim is_in_step(now, top) and now.in_flight.is_empty()
 
   prove every between: Network {
-    if carries_out(outage, was, between) and catches_up(between, now) { is_in_step(now) }
+    if carries_out(outage, was, between) and catches_up(between, now) { is_in_step(now, top) }
   } by {
-    one_outage_leaves_it_entitled(was, between, outage, panel)
-    catching_up_brings_it_in_step(between, now)
+    one_outage_leaves_it_entitled(was, between, top, outage, panel)
+    catching_up_brings_it_in_step(between, now, top)
   }
 }
 
-proof fn catching_up_brings_it_in_step(was: Network, now: Network) {
-  require is_entitled(was, 0), every id in 0..was.panels.size { was.wiring.links(0, id) }
+proof fn catching_up_brings_it_in_step(was: Network, now: Network, top: PanelId) {
+  require is_entitled(was, top), leads_all(was, top)
   require was.in_flight.is_empty(), catches_up(was, now)
-  claim is_in_step(now)
+  claim is_in_step(now, top)
 
   if not is_up_to_date(was) {
-    prove has_regrouped(was, now, 0)
-    change_brings_it_in_step(was, now, :regroup)
+    prove has_regrouped(was, now, top)
+    change_brings_it_in_step(was, now, top, :regroup)
   }
 }
