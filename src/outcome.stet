@@ -21,7 +21,8 @@ pub spec fn is_granted(
 }
 
 // It's by the leader's whole group, goes by the ranking as it is, ends with the change, and is
-// newer than what any member had.
+// newer than what any member had. If they all had the same timetable and no attempt, it adds
+// nothing else.
 pub spec fn is_attempt_at(
   attempt: Session,
   start: Network,
@@ -36,6 +37,19 @@ pub spec fn is_attempt_at(
     and every id, memory in start.memories() {
       not attempt.group.has(id) or attempt.timetable.version > memory.committed.timetable.version
     }
+    and (not is_unanimous(attempt.group, start.memories(), leader)
+      or attempt.timetable.history
+        == start.panels[leader].memory.committed.timetable.history + [change])
+}
+
+// Every member has committed just what the leader has, and remembers no attempt.
+pub spec fn is_unanimous(group: Group, memories: [Memory], leader: PanelId) -> Bool {
+  some(own) = memories.get(leader) else return false
+  every id in group.members {
+    memories.get(id) is some(memory)
+      and memory.committed == own.committed
+      and memory.attempts.is_empty()
+  }
 }
 
 // No panel has recorded anything, and no new message is in flight.
@@ -43,10 +57,10 @@ pub spec fn is_refused(now: Network, start: Network) -> Bool {
   now.memories() == start.memories() and now.in_flight.items() == start.in_flight.items()
 }
 
-// The panels beyond a split from this one are just as they were.
+// The panels that have no power, or are beyond a split from this one, are just as they were.
 pub spec fn spares_others(now: Network, start: Network, leader: PanelId) -> Bool {
   now.panels.size == start.panels.size and every id, panel in now.panels {
-    start.wiring.links(leader, id) or panel == start.panels[id]
+    start.wiring.reaches(leader, id) or panel == start.panels[id]
   }
 }
 
@@ -86,6 +100,10 @@ proof fn leader_decides(
   some(:judged(verdict, _)) = reaction.notice else return
   prove was.memories() == start.memories() and now.memories() == start.memories()
   verdict_is_fair(was, start.group_of(leader), gathering.reports, verdict)
+  if is_unanimous(verdict.group, start.memories(), leader) {
+    unanimous_verdict(start.memories(), leader, gathering.reports, verdict)
+  }
+
   prove waiting(now, paused) == was.sent_by(leader, reaction)
   some(:attempt(attempt)) = reaction.message else return
   prove every id in attempt.group.members {
@@ -95,6 +113,19 @@ proof fn leader_decides(
   }
 
   prove will_be_recorded(attempt, now.panels[leader].task, waiting(now, paused))
+}
+
+proof fn unanimous_verdict(
+  memories: [Memory],
+  leader: PanelId,
+  reports: [Report],
+  verdict: Verdict,
+) {
+  require are_reports_of(verdict.group, memories, reports), verdict.is_drawn_from(reports)
+  require is_unanimous(verdict.group, memories, leader)
+  claim verdict.newest() == memories[leader].committed
+
+  prove every attempt in verdict.unresolved { not is_remembered(attempt, reports) }
 }
 
 // Other messages in the queue do an attempt no harm, and nor does what happens to other panels.

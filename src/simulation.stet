@@ -1,5 +1,5 @@
 // Carries out a script's instructions on a network, and says what came of each.
-part effects, regrouping, runs
+part effects, preferring, regrouping, runs
 
 import ./explain { attempt_name, change_noun, names, timetable_text, verdict_lines }
 import ./group { Group, PanelId, same_members, survives_one_loss }
@@ -7,8 +7,8 @@ import ./memory { Memory, Session }
 import ./network { Network, everyone_is_entitled, holds_only_attempted, is_settled, may_change }
 import ./ranking { Ranking }
 import ./relay {
-  completes_attempts, is_complete, is_entitled, is_granted, is_paused, is_quiet, is_refused,
-  nothing_left_to_deliver, spares_others, stays_under_way, waiting,
+  completes_attempts, is_attempt_at, is_complete, is_entitled, is_granted, is_paused, is_quiet,
+  is_refused, is_unanimous, nothing_left_to_deliver, spares_others, stays_under_way, waiting,
 }
 import ./script { Instruction, Roster, Stage }
 import ./timetable { Change }
