@@ -124,8 +124,6 @@ proof fn unanimous_verdict(
   require are_reports_of(verdict.group, memories, reports), verdict.is_drawn_from(reports)
   require is_unanimous(verdict.group, memories, leader)
   claim verdict.newest() == memories[leader].committed
-
-  prove every attempt in verdict.unresolved { not is_remembered(attempt, reports) }
 }
 
 // Other messages in the queue do an attempt no harm, and nor does what happens to other panels.

@@ -12,6 +12,7 @@ pub fn preferring_alters_no_setting(
 
   var simulation = Simulation.new(roster)
   for instruction in script {
+    // So any group that `prefer` goes on to regroup was settled until then.
     invariant simulation.keeps_up()
 
     _ = simulation.run(instruction)
@@ -81,7 +82,6 @@ proof fn reranking_keeps_settings(was: Network, now: Network, panel: PanelId, is
   } by {
     prove between.memories() == was.memories()
     same_members(between.group_of(leader), was.group_of(leader))
-    prove not needs_regroup(was, leader)
     unanimous_regroup_keeps_settings(between, now, leader)
   }
 }

@@ -12,7 +12,7 @@ import ./panel { Gathering, Message, Panel, Reaction, Task }
 import ./script { Stage }
 import ./story { Story }
 import ./timetable { Change }
-import ./verdict { Report, Verdict, is_remembered }
+import ./verdict { Report, Verdict }
 import ./wiring { Wiring }
 
 // Enters a change at a panel, and takes it as far as the given stage, or else to its end. Any

@@ -58,6 +58,9 @@ pub fn a_full_repair_always_helps(
   _ = simulation.run(:change(leader, change, none))
   prove is_granted(simulation.network, repaired, leader, change, none)
   prove simulation.network.wiring == repaired.wiring
+
+  // Without this, the proof takes a long search.
+  proof whole_group_commits(repaired, simulation.network, leader, change)
   proof_only(
     all_have_committed(simulation.network, repaired, change)
       and every id in 0..roster.names.size { simulation.network.wiring.is_on(id) }
@@ -126,7 +129,6 @@ pub fn regroups_go_on_as_panels_go_dark(
 
   var simulation = Simulation.new(roster)
   for done, instruction in script {
-    invariant simulation.network.panels.size == roster.names.size
     invariant simulation.network.ranking.order.first() == 0
       or script[..done].any(each => each is :prefer(_))
 
@@ -180,6 +182,12 @@ pub spec fn all_have_committed(now: Network, was: Network, change: Change) -> Bo
       or (timetable.reflects(change)
         and timetable.version > was.panels[id].memory.committed.timetable.version)
   }
+}
+
+proof fn whole_group_commits(was: Network, now: Network, leader: PanelId, change: Change) {
+  require was.group_of(leader) == was.everyone, now.panels.size == was.panels.size
+  require is_granted(now, was, leader, change, none)
+  claim all_have_committed(now, was, change)
 }
 
 // The panels with power are all linked, include the top-ranked one, and made the last change under
@@ -278,8 +286,5 @@ proof fn catching_up_brings_it_in_step(was: Network, now: Network, top: PanelId)
   require was.in_flight.is_empty(), catches_up(was, now)
   claim is_in_step(now, top)
 
-  if not is_up_to_date(was) {
-    prove has_regrouped(was, now, top)
-    change_brings_it_in_step(was, now, top, :regroup)
-  }
+  if not is_up_to_date(was) { change_brings_it_in_step(was, now, top, :regroup) }
 }
