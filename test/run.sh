@@ -33,6 +33,17 @@ expect_exit 0 regroup
 everyone_else=$(awk 'BEGIN { printf "P1"; for (i = 2; i < 299; i++) printf ", P%d", i }')
 expect_last "$everyone_else and P299 committed timetable 600: 06:00 21°C."
 
+# Each of 300 buildings is preferred in turn, and all but the last of them then go dark.
+awk 'BEGIN {
+  printf "panels"; for (i = 0; i < 300; i++) printf " P%d", i; print ""
+  print "change P0 06:00 21"; print "auto on"
+  for (i = 0; i < 300; i++) print "prefer P" i
+  for (i = 0; i < 299; i++) print "off P" i
+  print "change P299 22:00 16"
+}' > prefer
+expect_exit 0 prefer
+expect_last "P299 committed timetable 600: 06:00 21°C, 22:00 16°C."
+
 # A long run, from standard input.
 awk 'BEGIN { print "panels A B C D E"; for (i = 0; i < 20000; i++) print "change C 06:00 21" }' |
   "$PROGRAM" > out
