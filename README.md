@@ -37,9 +37,10 @@ With no file it reads standard input, and answers each line as you type it.
 | `change PANEL HH:MM DEGREES` | Enters a change at that panel: from that time of day, heat to that temperature. |
 | `change ... until attempt`, `change ... until commit` | Pauses the change with those messages on their way, so that an outage can interrupt it. |
 | `regroup PANEL` | Enters a change that sets nothing, so that the panel's group becomes the one that decides, and its members catch up. It takes `until` too. |
+| `prefer PANEL` | Moves the panel to the top of the ranking, whether or not it has power, and prints the ranking. The others keep their order. |
 | `auto on`, `auto off` | Turns automatic regrouping on or off. It starts off. |
 | `resume` | Delivers the paused messages where they can still arrive, and loses the rest. |
-| `status` | Shows each panel's timetable and attempts, and explains each group. |
+| `status` | Shows each panel's timetable and attempts, and explains each group. It shows the ranking too, while that differs from the `panels` line. |
 
 A word that begins with `#` starts a comment, which runs to the end of the line.
 
@@ -54,8 +55,9 @@ takes about as long as a change.
 ## Keeping up with outages and repairs
 
 A group is *settled* when its members all hold the same timetable, exactly this group decided it or
-had it installed, and none remembers an attempt. With `auto on`, a group that may make changes and
-isn't settled regroups by itself, at once and after each `off`, `on`, `split`, `join` and `resume`.
+had it installed, its tie goes to the member that now ranks highest, and none remembers an attempt.
+With `auto on`, a group that may make changes and isn't settled regroups by itself, at once and after
+each `off`, `on`, `split`, `join`, `resume` and `prefer`.
 
     $ printf 'panels Alder Birch Cedar\nauto on\noff Cedar\n' | tmp/main
     ...
@@ -73,6 +75,31 @@ together, so losing too many at once still stops changes. test/transcripts has l
 **To be rid of a failed attempt, regroup** while the group's explanation says that it "failed". If
 it says "may have succeeded", a regroup carries the attempt's change forward instead, as any change
 does. With `auto on`, that can happen straight after the `resume` in which its leader gave up.
+
+## Choosing which building stays on
+
+Of two exact halves, the one with the top-ranked panel goes ahead. So before you shut buildings off,
+`prefer` the one that is to stay on.
+
+    $ printf 'panels Alder Birch\nauto on\nprefer Birch\noff Alder\n' | tmp/main
+    ...
+    > prefer Birch
+    The ranking is Birch and Alder.
+    Birch starts a regroup.
+    Alder and Birch recorded Birch's attempt at timetable 1.
+    Alder and Birch committed timetable 1: no heating.
+
+    > off Alder
+    Birch may make changes.
+      Timetable 1 was decided by Alder and Birch.
+        This group has 1 of 2, exactly half, with the top-ranked Birch.
+    ...
+
+**With automatic regrouping off, enter a change or a regroup after the `prefer`.** Until one is
+committed, a tie over the last timetable goes as it did, and explanations call the same panel
+"top-ranked". Each change records its group's top-ranked panel by the ranking that it's entered under,
+and that's never altered. If it could be, one half could go ahead before a `prefer` and the other half
+after it. So `prefer` can't help a group that already may not make changes.
 
 ## How it works
 
@@ -93,8 +120,9 @@ throughout, so it holds however the two are mixed.
 
 ### Whatever happens to the messages
 
-These hold through any power cuts and splits, and however messages are lost, delayed, reordered or
-repeated. src/guarantees.stet states the first three, and src/ledger.stet has the argument.
+These hold through any power cuts, splits and changes of ranking, and however messages are lost,
+delayed, reordered or repeated. src/guarantees.stet states the first three, and src/ledger.stet has
+the argument.
 
 - Two separated groups never both commit a next timetable. Committed timetables with the same number,
   on any panels and at any times, come from the same change by the same group.
@@ -103,8 +131,8 @@ repeated. src/guarantees.stet states the first three, and src/ledger.stet has th
 - At any moment, two groups that may both make changes have a panel in common.
 - A leader makes an attempt exactly when its group satisfies the last commit that its members
   reported, and every unresolved attempt that they reported. That takes more than half of the
-  earlier group, or exactly half with its top-ranked panel. The attempt adds the leader's change to
-  the newest of those timetables.
+  earlier group, or exactly half with the top-ranked panel that was recorded with it. The attempt
+  adds the leader's change to the newest of those timetables.
 - A regroup's timetable has the next number after the one that it builds on, and just the same
   settings.
 - A power cut leaves a panel's timetable, attempts and promise as they were.
@@ -115,7 +143,8 @@ repeated. src/guarantees.stet states the first three, and src/ledger.stet has th
 
 In a script, each message arrives once and in order, unless it's paused, or an outage or a split
 loses it. src/effects.stet states what each instruction does, and src/regrouping.stet the automatic
-regroup that may follow it. src/runs.stet has the last five, which are about a whole run.
+regroup that may follow it. The last seven are about a whole run, and are in src/runs.stet and
+src/preferring.stet.
 
 - A group that may make changes gets its change, at whichever member it's entered. Unless it's
   paused, every member commits a newer timetable that has the change's setting, if it has one. If
@@ -126,21 +155,30 @@ regroup that may follow it. src/runs.stet has the last five, which are about a w
 - `off`, `on`, `split` and `join` change the power and the links as they say, and themselves alter no
   panel's timetable, attempts or promise, and no paused message. This assumes that a `split` names no
   panel twice, which is checked when the line is read.
-- With automatic regrouping on, `auto on`, `off`, `on`, `split`, `join` and `resume` are followed by a
-  regroup exactly when nothing is paused, and a group may make changes and isn't settled. Its
-  top-ranked member leads it, and every member commits it. No other instruction starts one.
+- `prefer` moves its panel to the top of the ranking, and leaves the others in order. No other
+  instruction alters the ranking. A change records, as its top-ranked panel, the member of its group
+  that ranks highest when it's entered.
+- With automatic regrouping on, `auto on`, `off`, `on`, `split`, `join`, `resume` and `prefer` are
+  followed by a regroup exactly when nothing is paused, and a group may make changes and isn't
+  settled. The member that now ranks highest leads it, and every member commits it. No other
+  instruction starts one.
 - No instruction runs forever, however often a leader has to ask again.
 - A refused change never takes effect. No panel ever holds a change more times than it was entered
   in a group that was allowed to make it. For this count, each instruction that could start an
   automatic regroup is taken to enter one.
-- If the buildings go dark one by one, in any order that spares the top-ranked panel, and a change is
-  entered there after each outage, then every panel with power commits every change.
+- If, from the start, the buildings go dark one by one, in any order that spares the first one named,
+  and a change is entered there after each outage, then every panel with power commits every change.
 - After any script, restoring all power and links lets the next change through.
 - With automatic regrouping on and nothing paused, a group that may make changes is settled after
   every instruction.
 - After any script, resume it, turn automatic regrouping on and repair everything. The buildings can
   then go dark one by one, in any order that spares the top-ranked panel, with no change in between,
   and every panel with power commits the next change that's entered there.
+- After any script, `prefer` leaves every panel with just the settings and the attempts that it had,
+  even if it starts a regroup.
+- After any script that leaves all the buildings on and connected, automatic regrouping on and nothing
+  paused, prefer any panel. The others can then go dark one by one, in any order, and that panel
+  commits the next change that's entered there.
 
 ### Where the proofs stop
 
@@ -156,9 +194,12 @@ time.
 - That `until` pauses a change, and at the stage that it names. The proofs would also accept a change
   that was committed at once.
 - That automatic regrouping starts off, and that a regroup is rid of a failed attempt.
-- Reading scripts, including which panels there are and how they rank, and exit codes 0, 1 and 2.
-- The words of each answer, including "may", "may not" and "refused", and the reasons and counts.
-  Random scripts are compared line by line with a plain model of the spec, in src/model.tests. They
-  have up to six panels, splits of many parts, regroups by hand and automatic ones, several paused
-  changes at once, and leaders that lose and regain power during a pause.
+- Reading scripts, including which panels there are, their order and which one a `prefer` names,
+  and exit codes 0, 1 and 2.
+- The words of each answer, including "may", "may not" and "refused", the reasons and counts, and the
+  printed ranking. Random scripts are compared line by line with a plain model of the spec, in
+  src/model.tests. They have up to six panels, splits of many parts, regroups by hand and automatic
+  ones, changes of ranking, several paused changes at once, and leaders that lose and regain power
+  during a pause.
+- That a script without `prefer` prints what it always did.
 - What exactly becomes of a paused change that is interrupted or overtaken, by the same comparison.
