@@ -103,11 +103,15 @@ after it. So `prefer` can't help a group that already may not make changes.
 
 ## How it works
 
-The panel where a change is entered asks the others what they remember, and those that answer are
-its group. If the group may make a change, each member records an *attempt*, and once all of them
-have, they *commit* it. src/panel.stet has those rules, src/verdict.stet decides whether a group may
-go ahead, and src/network.stet carries the messages. src/relay.stet delivers them in the order that a
-script calls for.
+The panel where a change is entered is its *leader*. It asks the others what they remember, and those
+that answer are its group. Each of them *promises* to record nothing for an earlier request. If the
+group may make a change, each member records an *attempt*, and once all of them have, they *commit*
+it. An interrupted attempt is *unresolved* while the group can't tell whether it was committed
+elsewhere. An explanation says that it "may have succeeded".
+
+src/panel.stet has those rules, src/verdict.stet decides whether a group may go ahead, and
+src/network.stet carries the messages. src/relay.stet delivers them in the order that a script calls
+for.
 
 "Committed" and "refused" are final. But a change whose leader "gave up", or whose attempt "failed",
 can still take effect as part of a later change or regroup. NOTES.md says when.
@@ -129,63 +133,72 @@ the argument.
 - A committed change is never undone. Each committed timetable builds on every one with a lower
   number, and no panel goes back to an older one.
 - At any moment, two groups that may both make changes have a panel in common.
-- A leader makes an attempt exactly when its group satisfies the last commit that its members
-  reported, and every unresolved attempt that they reported. That takes more than half of the
-  earlier group, or exactly half with the top-ranked panel that was recorded with it. The attempt
-  adds the leader's change to the newest of those timetables.
+- When a leader stops waiting for answers, it makes an attempt exactly if those that answered include
+  enough of the group behind the last commit that they know of, and of the group behind each
+  unresolved attempt. Enough is more than half, or exactly half with that group's top-ranked panel.
+- An attempt adds its change to the newest timetable among that commit and those attempts.
 - A regroup's timetable has the next number after the one that it builds on, and just the same
   settings.
 - A power cut leaves a panel's timetable, attempts and promise as they were.
 - The groups that the command explains are just those that can hear each other. Every panel with
-  power is in exactly one, and at most one of them may make changes (`Network.verdicts`).
+  power is in exactly one, and at most one of them may make changes.
 
-### For any script
+### For each instruction of a script
 
 In a script, each message arrives once and in order, unless it's paused, or an outage or a split
 loses it. src/effects.stet states what each instruction does, and src/regrouping.stet the automatic
-regroup that may follow it. The last seven are about a whole run, and are in src/runs.stet and
-src/preferring.stet.
+regroup that may follow it.
 
 - A group that may make changes gets its change, at whichever member it's entered. Unless it's
   paused, every member commits a newer timetable that has the change's setting, if it has one. If
-  the group may not, no panel records or commits anything. Both go by the same rule as the verdict
-  that the command explains.
-- A paused change is committed by its whole group on `resume`, if the members are connected then, and
-  none has lost power or been linked to a panel where another change was entered meanwhile.
-- `off`, `on`, `split` and `join` change the power and the links as they say, and themselves alter no
-  panel's timetable, attempts or promise, and no paused message. This assumes that a `split` names no
-  panel twice, which is checked when the line is read.
+  the group may not, no panel records or commits anything. "May" is the same rule that the command
+  explains.
+- On `resume`, a paused change is committed by its whole group, if the members are connected then and
+  nothing disturbed it meanwhile. It's disturbed if a member loses power, or if another change is
+  entered on any member's side of a split, or anywhere when there's no split.
+- `off`, `on`, `split` and `join` change the power and the links as they say. They themselves alter no
+  panel's timetable, attempts or promise, and no paused message.
 - `prefer` moves its panel to the top of the ranking, and leaves the others in order. No other
-  instruction alters the ranking. A change records, as its top-ranked panel, the member of its group
-  that ranks highest when it's entered.
+  instruction alters the ranking.
+- A tie between two halves of the group that made a change goes to the member that ranked highest
+  when that change was entered. A later `prefer` only counts from the next change or regroup.
 - With automatic regrouping on, `auto on`, `off`, `on`, `split`, `join`, `resume` and `prefer` are
   followed by a regroup exactly when nothing is paused, and a group may make changes and isn't
   settled. The member that now ranks highest leads it, and every member commits it. No other
   instruction starts one.
-- No instruction runs forever, however often a leader has to ask again.
-- A refused change never takes effect. No panel ever holds a change more times than it was entered
-  in a group that was allowed to make it. For this count, each instruction that could start an
-  automatic regroup is taken to enter one.
-- If, from the start, the buildings go dark one by one, in any order that spares the first one named,
-  and a change is entered there after each outage, then every panel with power commits every change.
-- After any script, restoring all power and links lets the next change through.
-- With automatic regrouping on and nothing paused, a group that may make changes is settled after
-  every instruction.
-- After any script, resume it, turn automatic regrouping on and repair everything. The buildings can
-  then go dark one by one, in any order that spares the top-ranked panel, with no change in between,
-  and every panel with power commits the next change that's entered there.
-- After any script, `prefer` leaves every panel with just the settings and the attempts that it had,
-  even if it starts a regroup.
-- After any script that leaves all the buildings on and connected, automatic regrouping on and nothing
-  paused, prefer any panel. The others can then go dark one by one, in any order, and that panel
-  commits the next change that's entered there.
+- No instruction runs forever.
+
+### For a whole script
+
+src/runs.stet and src/preferring.stet state these. The first four hold after any script.
+
+- A refused change never takes effect, unless it's entered again and allowed. For a refused regroup,
+  any instruction that could start an automatic one counts as entering it again.
+- Restoring all power and links lets the next change through.
+- With automatic regrouping on and nothing paused, a group that may make changes is settled.
+- `prefer` leaves every panel with just the settings and the attempts that it had, even if it starts
+  a regroup.
+
+The buildings can go dark one by one, in any order that spares one of them, and every panel with power
+still commits a change that's entered at that one. That's proved in three cases:
+
+- From the start of a script, sparing the first panel named, with a change entered there after each
+  outage.
+- Sparing the top-ranked panel, with no change between the outages. Any script can come first, if it
+  ends with `resume`, `auto on`, `on` for every panel, and `join`.
+- Sparing a panel that has just been preferred, with no change between the outages. Any script can
+  come before the `prefer`, if it leaves all the buildings on and connected, automatic regrouping on
+  and nothing paused.
 
 ### Where the proofs stop
 
-They begin at an instruction that has been read, and end at the verdicts and at what the panels
-remember. Printing those is only tested. They don't rule out a panic: running out of memory, or an
-index or a counter that's out of range. Those that aren't proved to be in range are checked at run
-time.
+They begin at an instruction that has been read, and end at which groups may make changes and what
+the panels remember. Reading and printing are only tested, and so is refusing a `split` that names a
+panel twice, which the rule about `split` relies on.
+
+They don't rule out a crash. The program stops with a panic if it runs out of memory, or if one of its
+run-time checks fails, such as that an index is in range or that a group has a top-ranked member. A
+rule that says that a change goes through assumes that this doesn't happen.
 
 ## What's only tested
 
