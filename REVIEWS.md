@@ -44,3 +44,68 @@ The owner has already settled two more, and both behave as described:
   make changes. "The regroup waits for resume." is printed on the way.
 - A change that "failed" can still take effect. `panels A B C; change A 06:00 30 until attempt;
   split B; resume; join` says that it failed, and `off B; regroup A` then commits 30°C.
+
+## 2027-01-07, at a57022d: two bugs
+
+Both are in what the user is told about interrupted attempts. Neither forms two deciding groups or
+undoes a committed change. A `;` separates a script's lines here.
+
+### 1. A regroup can commit the change of an attempt that it has just called failed
+
+    panels A B C; change A 06:00 30 until attempt; off B; resume;
+    change A 22:00 16 until attempt; off C; resume; on B; regroup A
+
+**The right answer.** README.md says: "To be rid of a failed attempt, regroup while the group's
+explanation says that it "failed"." NOTES.md says: "A regroup that's committed while it counts as
+failed is rid of it." Neither has an exception. So either 06:00 30°C is gone after this regroup, or
+the user isn't told that it will be.
+
+**What it did.** The 30°C was entered only in the attempt at timetable 1, and the regroup commits it:
+
+      A's attempt at timetable 2, among A and C, may have succeeded.
+        This group has 1 of 2, exactly half, with the top-ranked A.
+      A's attempt at timetable 1 failed, since B never recorded it.
+    The regroup builds on A's attempt at timetable 2, so as not to undo it.
+    A and B recorded A's attempt at timetable 3.
+    A and B committed timetable 3: 06:00 30°C, 22:00 16°C.
+
+It's the same with `auto on` in place of the last line, or when the second attempt is a regroup. The
+last review's case was different: there the explanation had gone back to "may have succeeded".
+
+Mind that the attempt at timetable 2 built on the failed one, and A and B can't tell whether C
+committed it. So rule 2 of NOTES.md calls for the very setting that those two sentences rule out.
+
+### 2. After a retry, one explanation says that an attempt both failed and may have succeeded
+
+    panels A B C; change A 06:00 30 until attempt; off B; resume; on B;
+    change A 06:00 21 until attempt; off C; resume; status
+
+**The right answer.** SPEC.md has the command explain its decisions, and README.md has the user act on
+whether an attempt "failed" or "may have succeeded". So the user must be able to tell which is true of
+the 30°C and which of the 21°C.
+
+**What it did.** It gives both attempts the same name, so the last `resume` contradicts itself, both
+on the outcome and on whether B recorded it (some lines are left out):
+
+    A and B recorded A's attempt at timetable 1.
+      A's attempt at timetable 1, among A, B and C, may have succeeded.
+      A's attempt at timetable 1 failed, since B never recorded it.
+
+`status` then prints "It remembers A's attempt at timetable 1." twice for A, and once each for B and C,
+which remember different attempts. B "never recorded it" follows in the same answer. A retry that's
+only paused, with `until commit`, shows it too. Mind rule 13 of NOTES.md: these scripts don't use
+`prefer`, so any new wording changes what they print.
+
+### What else I tried
+
+- **10,000 random scripts** of 2 to 6 panels, with many interrupted attempts, each compared with
+  variants of itself. `status` alters nothing. Ranking by `prefer` and a regroup gives the same answers
+  as reordering the `panels` line. Of all the groups that could be split off at the end, any two that
+  may make changes overlap, and adding a panel never stops one. In the 1,784 that ended with only
+  failed attempts, a regroup added no setting. Bug 2 showed in 325.
+- The 16 given cases, wrong options, and 45 spellings of times and temperatures, up to the limits of
+  the number type. None was rounded or misread.
+- **Size:** all 1,440 times of day among 300 panels took 6.3 s, and a split into 1,000 parts 0.1 s.
+  Shutting off 1,000 panels and regrouping them all took 7.7 s, and 50,000 changes behind a forgotten
+  pause 1.4 s. A panel that misses 2,000 commits in a row took 0.6 s, but 20,000 took over a minute. I
+  don't count that as a real user's script.
