@@ -73,6 +73,14 @@ test "an attempt that has failed can still take effect once its witness is gone"
   })
 }
 
+test "a leader's second attempt at a timetable has a name of its own" with scenarios {
+  expect_transcript("second_try")
+}
+
+test "a leader counts just its own tries, even unrecorded ones, but no refusal" with scenarios {
+  expect_transcript("counting_tries")
+}
+
 test "a regroup is entered, refused and committed as a change is" with scenarios {
   expect_transcript("by_hand")
 }

@@ -33,7 +33,7 @@ A, B and C may make changes.
 > auto on
 Automatic regrouping is on.
 A starts a regroup.
-A, B and C recorded A's attempt at timetable 1.
+A, B and C recorded A's attempt at timetable 1 (try 2).
 A, B and C committed timetable 1: no heating.
 
 > off C
