@@ -19,13 +19,15 @@ pub type Command =
 
 // `number` is its place among all the changes that were entered, and `changes` is its timetable's
 // whole history, as hours and degrees, with none for a regroup. `preferred` is every panel that had
-// been preferred when it was entered.
+// been preferred when it was entered. `earlier_tries` counts its leader's earlier attempts at the
+// same timetable number.
 data Decision {
   number: Int,
   leader: Int,
   members: List<Int>,
   changes: List<(Int, Int)?>,
   preferred: List<Int> = [],
+  earlier_tries: Int = 0,
 }
 
 fn Decision.top(self) -> Int { ranked(@members, @preferred)[0] }
@@ -47,6 +49,7 @@ data Building {
 pub type Model {
   buildings: List<Building>,
   entered: Int = 0,
+  sent: List<Decision> = [],
   paused: List<(Pause, Decision)> = [],
   is_auto: Bool = false,
   preferred: List<Int> = [],  // oldest first
@@ -165,8 +168,12 @@ fn Model.change(edit self, leader: Int, change: (Int, Int)?, until: Pause?) -> L
     members,
     changes: changes + [change],
     preferred: @preferred,
+    earlier_tries: @sent.count(
+      each => each.leader == leader and each.changes.size == changes.size + 1
+    ),
   }
 
+  @sent.push(decision)
   @buildings[leader].leading = decision
   if until != :attempt { lines += @deliver(:attempt, decision) }
   if until is some(pause) {
@@ -314,7 +321,8 @@ fn share(group: [Int], decision: Decision) -> Text {
 }
 
 fn title(attempt: Decision) -> Text {
-  "{panel_names[attempt.leader]}'s attempt at timetable {attempt.changes.size}"
+  name = "{panel_names[attempt.leader]}'s attempt at timetable {attempt.changes.size}"
+  if attempt.earlier_tries == 0 { name } else { "{name} (try {attempt.earlier_tries + 1})" }
 }
 
 fn timetable_of(decision: Decision) -> Text {

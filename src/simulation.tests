@@ -1,5 +1,6 @@
 // Compares every line that the simulation prints with the plain model in model.tests.
 import random
+import ./memory { Round }
 import ./model { Command, Model, Pause, panel_names }
 import ./script { words_of }
 import ./timetable { Setting }
@@ -32,7 +33,7 @@ fn compare(panel_count: Int, script: [Command]) -> List<Text> {
   var model = Model.new(panel_count), printed = List<Text>()
   expect simulation.explain_groups() == model.describe_groups()
   for command in script {
-    answer = simulation.run(Instruction.parse(words_of(line_for(command)), simulation.roster))
+    answer = simulation.play(command)
     expect answer == model.play(command)
     expect simulation.run(:status) == model.play(:status)
     printed += answer
@@ -97,6 +98,7 @@ test "the random scripts reach every kind of reason and outcome" {
     "declined",
     "gave up",
     "'s attempt at timetable 3",
+    "(try 3)",
     "missed the commit",
     "ignored the commit",
     "the change can't be entered",
@@ -209,6 +211,10 @@ test "whichever of five panels is preferred, it outlasts the others in any order
     and line.ends_with(": 06:00 21°C.")
 }
 
+fn Simulation.play(edit self, command: Command) -> List<Text> {
+  @run(Instruction.parse(words_of(line_for(command)), @roster))
+}
+
 fn Simulation.settings(self) -> List<List<Setting>> {
   @network.panels.map(panel => panel.memory.committed.timetable.settings)
 }
@@ -217,7 +223,33 @@ test "whatever came before, prefer alters no panel's settings" (seed: u64) {
   var rng = random.new(seed), simulation = Simulation.new(Roster.parse(["panels"] + panel_names))
   for command in random_script(edit rng, panel_names.size) {
     before = simulation.settings()
-    _ = simulation.run(Instruction.parse(words_of(line_for(command)), simulation.roster))
+    _ = simulation.play(command)
     if command is :prefer(_) { expect simulation.settings() == before }
+  }
+}
+
+// Every copy of an attempt that's in a panel's memory or on its way, committed or not.
+fn Simulation.attempts(self) -> List<Session> {
+  memories = @network.panels.map(panel => panel.memory)
+  held = memories.flat_map(memory => [memory.committed] + memory.attempts)
+  held.filter(session => session.timetable.version > 0)
+    + @network.in_flight.filter_map(envelope => {
+      if envelope.message is :attempt(session) | :commit(session) { session } else { none }
+    })
+}
+
+test "an attempt keeps one name, and no two attempts share one" (seed: u64) {
+  var rng = random.new(seed)
+  var names_by_round = Map<Round, Text>()
+  var rounds_by_name = Map<Text, Round>()
+  count = rng.between(1, 6)
+  var simulation = Simulation.new(Roster.parse(["panels"] + panel_names[..count]))
+  for command in random_script(edit rng, count) {
+    _ = simulation.play(command)
+    for attempt in simulation.attempts() {
+      name = attempt_name(simulation.roster, attempt)
+      expect names_by_round.get_or_insert(attempt.round, name) == name
+      expect rounds_by_name.get_or_insert(name, attempt.round) == attempt.round
+    }
   }
 }
