@@ -29,7 +29,7 @@ A regroup is a change that sets nothing, so every rule here about a change is ab
     change in between, and still accept the next one. That includes a panel that was just preferred.
 11. `prefer` never adds, drops or alters a heating setting, and nor does a regroup that it starts.
 12. A group goes by a new ranking once it commits a change or a regroup entered after the `prefer`.
-13. A script that doesn't use `prefer` prints just what it did before there was such an instruction.
+13. Within a script, an attempt keeps one name, and no two attempts share a name.
 
 ## Other rules that a user would notice
 

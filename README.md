@@ -109,6 +109,10 @@ group may make a change, each member records an *attempt*, and once all of them 
 it. An interrupted attempt is *unresolved* while the group can't tell whether it was committed
 elsewhere. An explanation says that it "may have succeeded".
 
+An attempt is named for its leader and its number, as in "A's attempt at timetable 1". That leader's
+next attempt at the same number is "A's attempt at timetable 1 (try 2)", and so on. Every attempt that
+it has sent counts, for a change or a regroup, even if nobody recorded it. A refused change sends none.
+
 src/panel.stet has those rules, src/verdict.stet decides whether a group may go ahead, and
 src/network.stet carries the messages. src/relay.stet delivers them in the order that a script calls
 for.
@@ -214,5 +218,5 @@ rule that says that a change goes through assumes that this doesn't happen.
   src/model.tests. They have up to six panels, splits of many parts, regroups by hand and automatic
   ones, changes of ranking, several paused changes at once, and leaders that lose and regain power
   during a pause.
-- That a script without `prefer` prints what it always did.
+- That an attempt keeps one name, and no two share one.
 - What exactly becomes of a paused change that is interrupted or overtaken, by the same comparison.

@@ -54,7 +54,8 @@ pub fn change_noun(change: Change) -> Str {
 }
 
 pub fn attempt_name(roster: Roster, attempt: Session) -> Text {
-  "{roster.names[attempt.round.leader]}'s attempt at timetable {attempt.timetable.version}"
+  name = "{roster.names[attempt.round.leader]}'s attempt at timetable {attempt.timetable.version}"
+  if attempt.try_number == 1 { name } else { "{name} (try {attempt.try_number})" }
 }
 
 // As in "timetable 2: 06:00 21°C, 22:30 16.5°C".

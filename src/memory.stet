@@ -9,7 +9,13 @@ pub Round is Ordered
 
 // A timetable, and the group that took part in deciding it. The member that breaks a tie between
 // that group's halves is decided with it, so that both halves always agree on which one it is.
-pub data Session { round: Round, group: Group, top_ranked: PanelId, timetable: Timetable }
+pub data Session {
+  round: Round,
+  group: Group,
+  top_ranked: PanelId,
+  timetable: Timetable,
+  try_number: Int = 1,  // among its leader's attempts at this timetable's number
+}
 
 pub type Memory {
   pub readonly committed: Session,

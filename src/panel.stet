@@ -45,6 +45,7 @@ pub type Panel {
   pub readonly id: PanelId,
   pub readonly promised: Round,
   pub readonly memory: Memory,
+  pub readonly tries: Map<Size, Int>,  // how many attempts it has sent, by timetable number
   pub readonly task: Task,
 }
   claim @promised >= installation and @memory.has_nothing_after(@promised)
@@ -61,7 +62,7 @@ pub fn Message.recipients(self, everyone: Group) -> List<PanelId> {
 }
 
 pub fn Panel.new(id: PanelId, everyone: Group) -> Panel {
-  Panel { id, promised: installation, memory: Memory.new(everyone), task: :idle }
+  Panel { id, promised: installation, memory: Memory.new(everyone), tries: Map(), task: :idle }
 }
 
 pub fn Panel.handle(edit self, event: Event) -> Reaction {
@@ -164,7 +165,16 @@ fn Panel.decide(edit self, gathered: Gathering) -> Reaction {
 
   timetable = verdict.newest().timetable.with_change(gathered.change)
   top_ranked = gathered.ranking.top_of(verdict.group) else panic("every panel is ranked")
-  attempt = Session { round: gathered.round, group: verdict.group, top_ranked, timetable }
+  @tries.increment(timetable.version)
+  try_number = @tries[timetable.version]
+  attempt = Session {
+    round: gathered.round,
+    group: verdict.group,
+    top_ranked,
+    timetable,
+    try_number,
+  }
+
   @task = :confirming(Confirming { attempt, recorded_by: [] })
   Reaction { message: :attempt(attempt), notice }
 }
