@@ -102,6 +102,43 @@ test "a regroup is rid of a failed attempt, but carries an unresolved one forwar
   })
 }
 
+test "a failed attempt has a warning if the newest unresolved one built on it" with scenarios {
+  expect_transcript("built_on_failed")
+}
+
+test "the warning reaches through other attempts, and ends when they have all failed"
+    with scenarios {
+  expect_transcript("built_on_two_failed")
+}
+
+test "the warning reaches through commits that the group never heard of" with scenarios {
+  script = "panels A B C D E; change A 06:00 30 until attempt; off E; resume; off D; regroup A"
+    + "; regroup A; on D; regroup A until attempt; off B C; resume; off A; on E"
+  with_tool(() => {
+    expect last_answer(script) == [
+      "D and E may not make changes.",
+      "  Timetable 0 was installed on A, B, C, D and E.",
+      "    This group has 2 of 5, which is too few.",
+      "  A's attempt at timetable 4, among A, B, C and D, may have succeeded.",
+      "    This group has 1 of 4, which is too few.",
+      "  A's attempt at timetable 1 failed, since E never recorded it.",
+      "    But A's attempt at timetable 4 built on it, so its change may still take effect.",
+    ]
+  })
+}
+
+test "an attempt that only repeats a failed one's change didn't build on it" with scenarios {
+  script = "panels A B C D; change A 06:00 30 until attempt; off B; resume; on B"
+    + "; change A 06:00 30 until attempt; off C; resume; regroup A until attempt; off D; resume"
+  with_tool(() => {
+    expect last_answer("{script}; on C").last_items(3) == [
+      "  A's attempt at timetable 1 failed, since B never recorded it.",
+      "  A's attempt at timetable 1 (try 2) failed, since C never recorded it.",
+      "    But A's attempt at timetable 2 built on it, so its change may still take effect.",
+    ]
+  })
+}
+
 test "automatic regroups follow the buildings down to one, and back" with scenarios {
   expect_transcript("going_dark")
 }
