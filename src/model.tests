@@ -20,7 +20,7 @@ pub type Command =
 // `number` is its place among all the changes that were entered, and `changes` is its timetable's
 // whole history, as hours and degrees, with none for a regroup. `preferred` is every panel that had
 // been preferred when it was entered. `earlier_tries` counts its leader's earlier attempts at the
-// same timetable number.
+// same timetable number. `ancestors` has the number of every decision that it was built on.
 data Decision {
   number: Int,
   leader: Int,
@@ -28,6 +28,7 @@ data Decision {
   changes: List<(Int, Int)?>,
   preferred: List<Int> = [],
   earlier_tries: Int = 0,
+  ancestors: List<Int> = [],
 }
 
 fn Decision.top(self) -> Int { ranked(@members, @preferred)[0] }
@@ -156,21 +157,23 @@ fn Model.change(edit self, leader: Int, change: (Int, Int)?, until: Pause?) -> L
   var lines = @describe_group(members)
   if not @may_change(members) { return lines + ["The {what} is refused."] }
 
-  var changes = @last_change(members).changes
+  var parent = @last_change(members)
   if @unresolved(members).last() is some(attempt) {
     lines.push("The {what} builds on {title(attempt)}, so as not to undo it.")
-    changes = attempt.changes
+    parent = attempt
   }
 
+  changes = parent.changes + [change]
   decision = Decision {
     number: @entered,
     leader,
     members,
-    changes: changes + [change],
+    changes,
     preferred: @preferred,
     earlier_tries: @sent.count(
-      each => each.leader == leader and each.changes.size == changes.size + 1
+      each => each.leader == leader and each.changes.size == changes.size
     ),
+    ancestors: parent.ancestors + [parent.number],
   }
 
   @sent.push(decision)
@@ -296,6 +299,9 @@ fn Model.describe_group(self, group: [Int]) -> List<Text> {
   for attempt in @attempts(group) {
     witness = @witness(group, attempt) else continue
     lines.push("  {title(attempt)} failed, since {panel_names[witness]} never recorded it.")
+    if @unresolved(group).last() is some(newest) and newest.ancestors.has(attempt.number) {
+      lines.push("    But {title(newest)} built on it, so its change may still take effect.")
+    }
   }
 
   all = @buildings.size

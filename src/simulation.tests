@@ -3,7 +3,7 @@ import random
 import ./memory { Round }
 import ./model { Command, Model, Pause, panel_names }
 import ./script { words_of }
-import ./timetable { Setting }
+import ./timetable { MinuteOfDay, Setting }
 
 fn spelled(panels: [Int]) -> Text { panels.map(id => panel_names[id]).join(" ") }
 
@@ -90,6 +90,7 @@ test "the random scripts reach every kind of reason and outcome" {
     "too few",
     "may have succeeded",
     "never recorded it",
+    "may still take effect",
     "A fixed majority",
     "The change is refused",
     "The regroup is refused",
@@ -250,6 +251,60 @@ test "an attempt keeps one name, and no two attempts share one" (seed: u64) {
       name = attempt_name(simulation.roster, attempt)
       expect names_by_round.get_or_insert(attempt.round, name) == name
       expect rounds_by_name.get_or_insert(name, attempt.round) == attempt.round
+    }
+  }
+}
+
+// Most of its attempts miss a panel, so they pile up and build on each other. Each change has its
+// own hour, so a timetable shows whether it has taken effect.
+fn interrupted_script(edit rng: random.Rng, panel_count: Int) -> List<Command> {
+  everyone = List.filled_by(panel_count, id => id)
+  var script = List<Command>()
+  for hour in 0..24 {
+    (leader, lost) = (rng.below(panel_count), rng.below(panel_count))
+    until = if rng.chance(0.8) { Pause.attempt } else { Pause.commit }
+    script += [:change(leader, hour, 21, until), :off([lost]), :resume]
+    repaired = everyone.filter(id => id != lost or rng.chance(0.3))
+    if rng.chance(0.5) { script.push(:on(repaired)) }
+    if rng.chance(0.3) { script.push(:regroup(leader, none)) }
+  }
+
+  script
+}
+
+test "the simulation agrees with the model while interrupted attempts pile up" (seed: u64) {
+  var rng = random.new(seed)
+  panel_count = rng.between(3, 6)
+  _ = compare(panel_count, interrupted_script(edit rng, panel_count))
+}
+
+// Whether the answer says that the attempt failed, with no warning under it.
+fn writes_off(answer: [Text], name: Str) -> Bool {
+  at = answer.find_where(line => line.starts_with("  {name} failed,")) else return false
+  not answer[at + 1..].first_items(1).any(line => line.starts_with("    "))
+}
+
+test "a regroup is rid for good of each attempt that failed with no warning" (seed: u64) {
+  var rng = random.new(seed), entered = Map<Text, MinuteOfDay>(), discarded = Set<MinuteOfDay>()
+  count = rng.between(3, 6)
+  var simulation = Simulation.new(Roster.parse(["panels"] + panel_names[..count]))
+  for command in interrupted_script(edit rng, count) {
+    answer = simulation.play(command)
+    if command is :change(_, hour, _, _) {
+      for attempt in simulation.attempts() {
+        is_new = attempt.timetable.settings.last()?.from == hour * 60
+        if is_new {
+          entered[attempt_name(simulation.roster, attempt)] = hour * 60
+        }
+      }
+    }
+
+    if command is :regroup(_, _) and answer.any(line => line.contains(" committed ")) {
+      discarded.extend(entered.filter((name, _) => writes_off(answer, name)).values())
+    }
+
+    for settings in simulation.settings() {
+      expect settings.filter(setting => discarded.has(setting.from)) == []
     }
   }
 }
