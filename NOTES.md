@@ -2,7 +2,10 @@
 
 ## Open questions about the spec
 
-None.
+- **Should a group that may not make changes qualify "failed"?** After `panels A B C D E; change A
+  06:00 30 until attempt; off E; resume; on E; split D E`, D and E say that the attempt failed, with no
+  warning, while A, B and C say that it may have succeeded. `regroup A` then commits 30°C. Only the
+  explanation of the group that regroups can be relied on, so that's how rule 14 reads the promise.
 
 ## Rules that must always hold
 
@@ -30,6 +33,8 @@ A regroup is a change that sets nothing, so every rule here about a change is ab
 11. `prefer` never adds, drops or alters a heating setting, and nor does a regroup that it starts.
 12. A group goes by a new ranking once it commits a change or a regroup entered after the `prefer`.
 13. Within a script, an attempt keeps one name, and no two attempts share a name.
+14. If a group's explanation says that an attempt failed, with no warning under it, a regroup that's
+    entered in that group and committed right then is rid of it: no timetable ever builds on it.
 
 ## Other rules that a user would notice
 
@@ -53,7 +58,7 @@ A regroup is a change that sets nothing, so every rule here about a change is ab
   newest if there are several. A change whose leader "gave up" can therefore still take effect.
 - "Failed" isn't final by itself. A panel forgets an attempt only when it commits that change or a
   later one. So if the panel that never recorded it drops out first, the attempt is unresolved again,
-  and its change can take effect. A regroup that's committed while it counts as failed is rid of it.
+  and its change can take effect.
 - A temperature is in Celsius, with at most one decimal place, and has no range of its own.
 - Names are case-sensitive, and can't have a comma, a bar, a #, a control character or any kind of
   space, such as a no-break one. Nor can a name be all invisible characters.

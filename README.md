@@ -72,9 +72,15 @@ each `off`, `on`, `split`, `join`, `resume` and `prefer`.
 While anything is paused, the regroup waits for `resume`. Panels named in one `off` lose power
 together, so losing too many at once still stops changes. test/transcripts has longer examples.
 
-**To be rid of a failed attempt, regroup** while the group's explanation says that it "failed". If
-it says "may have succeeded", a regroup carries the attempt's change forward instead, as any change
-does. With `auto on`, that can happen straight after the `resume` in which its leader gave up.
+**To be rid of a failed attempt, regroup** in a group whose explanation says that it "failed", with no
+warning under it. There's a warning if the newest attempt that "may have succeeded" was built on the
+failed one, directly or through other attempts:
+
+      A's attempt at timetable 1 failed, since B never recorded it.
+        But A's attempt at timetable 2 built on it, so its change may still take effect.
+
+A regroup builds on that newest attempt, as any change does, so it commits both of their changes.
+With `auto on`, that can happen straight after the `resume` in which a leader gave up.
 
 ## Choosing which building stays on
 
@@ -210,7 +216,8 @@ rule that says that a change goes through assumes that this doesn't happen.
   wins when several leaders ask at once. These tests use random faults.
 - That `until` pauses a change, and at the stage that it names. The proofs would also accept a change
   that was committed at once.
-- That automatic regrouping starts off, and that a regroup is rid of a failed attempt.
+- That automatic regrouping starts off, and that a regroup is rid of an attempt that failed with no
+  warning.
 - Reading scripts, including which panels there are, their order and which one a `prefer` names,
   and exit codes 0, 1 and 2.
 - The words of each answer, including "may", "may not" and "refused", the reasons and counts, and the

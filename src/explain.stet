@@ -23,11 +23,17 @@ pub fn verdict_lines(roster: Roster, verdict: Verdict) -> List<Text> {
     lines.push("    {share_sentence(roster, group, attempt)}")
   }
 
+  newest = verdict.newest()
   for failure in verdict.failed {
     witness = roster.names[failure.witness]
     lines.push(
       "  {attempt_name(roster, failure.attempt)} failed, since {witness} never recorded it."
     )
+
+    if newest.lineage.has(failure.attempt.round) {
+      heir = attempt_name(roster, newest)
+      lines.push("    But {heir} built on it, so its change may still take effect.")
+    }
   }
 
   fixed_majority = roster.names.size / 2 + 1

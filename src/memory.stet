@@ -1,5 +1,6 @@
 // What a panel keeps on disk about changes, committed or only attempted.
 import ./group { Group, PanelId }
+import ./lineage { Lineage }
 import ./timetable { Timetable }
 
 // Every try at a change has a round of its own. The leader's id breaks ties between numbers.
@@ -15,6 +16,7 @@ pub data Session {
   top_ranked: PanelId,
   timetable: Timetable,
   try_number: Int = 1,  // among its leader's attempts at this timetable's number
+  lineage: Lineage = Lineage.new(),
 }
 
 pub type Memory {

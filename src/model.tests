@@ -170,9 +170,7 @@ fn Model.change(edit self, leader: Int, change: (Int, Int)?, until: Pause?) -> L
     members,
     changes,
     preferred: @preferred,
-    earlier_tries: @sent.count(
-      each => each.leader == leader and each.changes.size == changes.size
-    ),
+    earlier_tries: @sent.count(each => each.leader == leader and each.changes.size == changes.size),
     ancestors: parent.ancestors + [parent.number],
   }
 

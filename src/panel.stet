@@ -173,6 +173,7 @@ fn Panel.decide(edit self, gathered: Gathering) -> Reaction {
     top_ranked,
     timetable,
     try_number,
+    lineage: verdict.next_lineage(),
   }
 
   @task = :confirming(Confirming { attempt, recorded_by: [] })

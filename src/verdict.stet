@@ -1,5 +1,6 @@
 // Decides from what a group's members remember whether the group may make a change.
 import ./group { Group, PanelId }
+import ./lineage { Lineage }
 import ./memory { Memory, Round, Session }
 
 pub data Report { from: PanelId, memory: Memory }
@@ -76,6 +77,13 @@ pub fn Verdict.newest(self) -> Session {
 
   attempt = @unresolved.max_by(each => each.round) else return @committed
   if attempt.round > @committed.round { attempt } else { @committed }
+}
+
+// The lineage of a change that's made on this verdict. It needn't list a commit that it builds on,
+// since no group can ever find that one to have failed.
+pub fn Verdict.next_lineage(self) -> Lineage {
+  parent = @newest()
+  if @unresolved.is_empty() { parent.lineage } else { parent.lineage.followed_by(parent.round) }
 }
 
 pub spec fn Verdict.is_satisfied(self) -> Bool {
