@@ -189,6 +189,11 @@ test "a panel can be preferred while it has no power" with scenarios {
   expect_transcript("preferred_while_off")
 }
 
+test "prefer says that it doesn't count yet, and the old tie-breaker is formerly top-ranked"
+    with scenarios {
+  expect_transcript("formerly_top_ranked")
+}
+
 test "the only panel can be preferred" with scenarios { expect_transcript("only_panel") }
 
 test "with automatic regrouping, prefer starts a regroup if it moves a group's tie" with scenarios {
@@ -222,7 +227,8 @@ test "prefer takes just one panel, which has to be known" with scenarios {
   with_tool(() => {
     expect run_command("", input: "panels A B\nprefer B\nprefer Z\nstatus\n") == CommandResult {
       exit_code: 1,
-      stdout: "{opening}> prefer B\nThe ranking is B and A.\n\n",
+      stdout: "{opening}> prefer B\nThe ranking is B and A.\n"
+        + "A new ranking counts only once a change or a regroup is committed.\n\n",
       stderr: "majority: line 3: there's no panel called `Z`\n",
     }
 

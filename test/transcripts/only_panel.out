@@ -5,6 +5,7 @@ A may make changes.
 
 > prefer A
 The ranking is A.
+A new ranking counts only once a change or a regroup is committed.
 
 > change A 06:00 21
 A may make changes.

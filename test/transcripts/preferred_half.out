@@ -5,6 +5,7 @@ A, B, C and D may make changes.
 
 > prefer D
 The ranking is D, A, B and C.
+A new ranking counts only once a change or a regroup is committed.
 
 > regroup A
 A, B, C and D may make changes.

@@ -5,6 +5,7 @@ A, B and C may make changes.
 
 > prefer C
 The ranking is C, A and B.
+A new ranking counts only once a change or a regroup is committed.
 
 > change A 06:00 21
 A, B and C may make changes.

@@ -10,6 +10,7 @@ A and B may make changes.
 
 > prefer C
 The ranking is C, A and B.
+A new ranking counts only once a change or a regroup is committed.
 
 > change B 06:00 21
 A and B may make changes.

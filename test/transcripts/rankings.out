@@ -5,12 +5,15 @@ A, B, C and D may make changes.
 
 > prefer A
 The ranking is A, B, C and D.
+A new ranking counts only once a change or a regroup is committed.
 
 > prefer C
 The ranking is C, A, B and D.
+A new ranking counts only once a change or a regroup is committed.
 
 > prefer D
 The ranking is D, C, A and B.
+A new ranking counts only once a change or a regroup is committed.
 
 > status
 The ranking is D, C, A and B.
@@ -24,12 +27,15 @@ A, B, C and D may make changes.
 
 > prefer C
 The ranking is C, D, A and B.
+A new ranking counts only once a change or a regroup is committed.
 
 > prefer B
 The ranking is B, C, D and A.
+A new ranking counts only once a change or a regroup is committed.
 
 > prefer A
 The ranking is A, B, C and D.
+A new ranking counts only once a change or a regroup is committed.
 
 > status
 A is on, with timetable 0: no heating.

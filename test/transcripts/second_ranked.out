@@ -5,9 +5,11 @@ A, B and C may make changes.
 
 > prefer B
 The ranking is B, A and C.
+A new ranking counts only once a change or a regroup is committed.
 
 > prefer C
 The ranking is C, B and A.
+A new ranking counts only once a change or a regroup is committed.
 
 > change A 06:00 21
 A, B and C may make changes.
