@@ -3,6 +3,7 @@
 
 pub const panel_names: List<Text> = ["A", "B", "C", "D", "E", "F"]
 const auto_is_on: Text = "Automatic regrouping is on."
+const ranking_waits: Text = "A new ranking counts only once a change or a regroup is committed."
 
 pub type Pause = attempt | commit
 
@@ -67,7 +68,7 @@ pub fn Model.play(edit self, command: Command) -> List<Text> {
     :regroup(leader, until) => return @change(leader, none, until)
     :prefer(id) => {
       @preferred.push(id)
-      return [@describe_ranking()] + @keep_up()
+      return [@describe_ranking()] + if @is_auto { @keep_up() } else { [ranking_waits] }
     }
     :auto(is_auto) => {
       @is_auto = is_auto
@@ -286,12 +287,12 @@ fn Model.describe_group(self, group: [Int]) -> List<Text> {
   var lines: List<Text> = [
     "{listed(group)} {if may { "may" } else { "may not" }} make changes.",
     "  Timetable {last.changes.size} was {how} {listed(last.members)}.",
-    share(group, last),
+    @share(group, last),
   ]
 
   for attempt in @unresolved(group) {
     lines.push("  {title(attempt)}, among {listed(attempt.members)}, may have succeeded.")
-    lines.push(share(group, attempt))
+    lines.push(@share(group, attempt))
   }
 
   for attempt in @attempts(group) {
@@ -310,10 +311,11 @@ fn Model.describe_group(self, group: [Int]) -> List<Text> {
   lines
 }
 
-fn share(group: [Int], decision: Decision) -> Text {
+fn Model.share(self, group: [Int], decision: Decision) -> Text {
   earlier = decision.members
   present = group.count(id => earlier.has(id))
-  top = "the top-ranked {panel_names[decision.top()]}"
+  is_outranked = ranked(earlier, @preferred)[0] != decision.top()
+  top = "the {if is_outranked { "formerly " } else { "" }}top-ranked {panel_names[decision.top()]}"
   judgement = match (2 * present - earlier.size).sign() {
     1 => "a majority"
     0 if group.has(decision.top()) => "exactly half, with {top}"

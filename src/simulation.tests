@@ -87,6 +87,9 @@ test "the random scripts reach every kind of reason and outcome" {
     "a majority.",
     "with the top-ranked",
     "lacks the top-ranked",
+    "with the formerly top-ranked",
+    "lacks the formerly top-ranked",
+    "A new ranking counts only",
     "too few",
     "may have succeeded",
     "never recorded it",
@@ -186,7 +189,7 @@ test "a paused change keeps the ranking that it was entered under" {
     :off([0]),
   ])
 
-  expect printed.has("    This group has 1 of 2, exactly half, with the top-ranked B.")
+  expect printed.has("    This group has 1 of 2, exactly half, with the formerly top-ranked B.")
 }
 
 test "a split that interrupts a new ranking doesn't let both halves go ahead" {
