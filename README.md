@@ -101,11 +101,13 @@ Of two exact halves, the one with the top-ranked panel goes ahead. So before you
         This group has 1 of 2, exactly half, with the top-ranked Birch.
     ...
 
-**With automatic regrouping off, enter a change or a regroup after the `prefer`.** Until one is
-committed, a tie over the last timetable goes as it did, and explanations call the same panel
-"top-ranked". Each change records its group's top-ranked panel by the ranking that it's entered under,
-and that's never altered. If it could be, one half could go ahead before a `prefer` and the other half
-after it. So `prefer` can't help a group that already may not make changes.
+**With automatic regrouping off, enter a change or a regroup after the `prefer`,** as it reminds you.
+Until one is committed, a tie over the last timetable goes as it did. If the panel that breaks a tie
+no longer ranks highest in that earlier group, explanations call it "formerly top-ranked".
+
+Each change records its group's top-ranked panel by the ranking that it's entered under, and that's
+never altered. If it could be, one half could go ahead before a `prefer` and the other half after it.
+So `prefer` can't help a group that already may not make changes.
 
 ## How it works
 

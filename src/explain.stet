@@ -1,12 +1,13 @@
 // Puts verdicts and timetables into words.
 import ./group { Group, PanelId, Share }
 import ./memory { Session, installation }
+import ./ranking { Ranking }
 import ./script { Roster }
 import ./timetable { Change, Timetable }
 import ./verdict { Verdict }
 
 // Whether the group may make changes, and then each reason, indented.
-pub fn verdict_lines(roster: Roster, verdict: Verdict) -> List<Text> {
+pub fn verdict_lines(roster: Roster, ranking: Ranking, verdict: Verdict) -> List<Text> {
   group = verdict.group
   may = if verdict.allows_change() { "may" } else { "may not" }
   var lines: List<Text> = ["{names(roster, group.members)} {may} make changes."]
@@ -15,12 +16,12 @@ pub fn verdict_lines(roster: Roster, verdict: Verdict) -> List<Text> {
   how = if committed.round == installation { "installed on" } else { "decided by" }
   deciders = names(roster, committed.group.members)
   lines.push("  Timetable {committed.timetable.version} was {how} {deciders}.")
-  lines.push("    {share_sentence(roster, group, committed)}")
+  lines.push("    {share_sentence(roster, ranking, group, committed)}")
 
   for attempt in verdict.unresolved {
     members = names(roster, attempt.group.members)
     lines.push("  {attempt_name(roster, attempt)}, among {members}, may have succeeded.")
-    lines.push("    {share_sentence(roster, group, attempt)}")
+    lines.push("    {share_sentence(roster, ranking, group, attempt)}")
   }
 
   newest = verdict.newest()
@@ -44,15 +45,20 @@ pub fn verdict_lines(roster: Roster, verdict: Verdict) -> List<Text> {
   lines
 }
 
-fn share_sentence(roster: Roster, group: Group, earlier: Session) -> Text {
-  top = roster.names[earlier.top_ranked]
+fn share_sentence(roster: Roster, ranking: Ranking, group: Group, earlier: Session) -> Text {
   count = "This group has {group.votes_from(earlier.group)} of {earlier.group.members.size}"
   match group.share_of(earlier.group, earlier.top_ranked) {
     :majority => "{count}, a majority."
-    :half_with_top => "{count}, exactly half, with the top-ranked {top}."
-    :half_without_top => "{count}, exactly half, but lacks the top-ranked {top}."
+    :half_with_top => "{count}, exactly half, with {tie_breaker(roster, ranking, earlier)}."
+    :half_without_top => "{count}, exactly half, but lacks {tie_breaker(roster, ranking, earlier)}."
     :minority => "{count}, which is too few."
   }
+}
+
+fn tie_breaker(roster: Roster, ranking: Ranking, earlier: Session) -> Text {
+  is_still_top = ranking.top_of(earlier.group) == earlier.top_ranked
+  rank = if is_still_top { "top-ranked" } else { "formerly top-ranked" }
+  "the {rank} {roster.names[earlier.top_ranked]}"
 }
 
 pub fn change_noun(change: Change) -> Str {

@@ -9,7 +9,11 @@ fn explained(members: [PanelId], attempts: [Session]) -> List<Text> {
     memory: if from == members[0] { memory_with(attempts) } else { memory_with([]) },
   })
 
-  verdict_lines(Roster.parse(["panels", "A", "B", "C", "D", "E"]), Verdict.of(reports))
+  verdict_lines(
+    Roster.parse(["panels", "A", "B", "C", "D", "E"]),
+    Ranking.new(5),
+    Verdict.of(reports),
+  )
 }
 
 test "a refusal shows which attempt the group doesn't satisfy" {

@@ -55,7 +55,11 @@ fn Simulation.carry_out(edit self, instruction: Instruction) -> List<Text> {
     :resume => return @resume()
     :prefer(panel) => {
       @network.prefer(panel)
-      return [@explain_ranking()]
+      if @is_automatic { return [@explain_ranking()] }
+      return [
+        @explain_ranking(),
+        "A new ranking counts only once a change or a regroup is committed.",
+      ]
     }
     :auto(is_on) => {
       @is_automatic = is_on
@@ -106,11 +110,12 @@ fn Simulation.explain_mode(self) -> Text {
 
 pub fn Simulation.explain_groups(self) -> List<Text> {
   claim @network.verdicts().is_empty()
-    or result == @network.verdicts().flat_map(verdict => verdict_lines(@roster, verdict))
+    or result
+      == @network.verdicts().flat_map(verdict => verdict_lines(@roster, @network.ranking, verdict))
 
   verdicts = @network.verdicts()
   if verdicts.is_empty() { return ["No panel has power."] }
-  verdicts.flat_map(verdict => verdict_lines(@roster, verdict))
+  verdicts.flat_map(verdict => verdict_lines(@roster, @network.ranking, verdict))
 }
 
 fn Simulation.explain_panels(self) -> List<Text> {
@@ -183,7 +188,7 @@ fn Simulation.change(edit self, leader: PanelId, change: Change, until: Stage?) 
 
   paused = @network.in_flight.size
   story = relay.enter(edit @network, leader, change, until)
-  var lines = story.explanation(@roster) + story.lines(@roster)
+  var lines = story.explanation(@roster, @network.ranking) + story.lines(@roster)
   proof others_stay_paused(:change(leader, change, until), old @network, @network)
   proof {
     if @network.in_flight.is_empty() and is_entitled(old @network, leader) {

@@ -3,6 +3,7 @@ import ./explain { attempt_name, change_noun, names, timetable_text, verdict_lin
 import ./group { Group, PanelId }
 import ./memory { Round, Session }
 import ./panel { Message, Notice }
+import ./ranking { Ranking }
 import ./script { Roster }
 import ./timetable { Change }
 import ./verdict { Verdict }
@@ -38,9 +39,9 @@ pub fn Story.add_loss(edit self, recipient: PanelId, message: Message) {
 }
 
 // Why the leader's group may or may not go ahead. It comes before the story's other lines.
-pub fn Story.explanation(self, roster: Roster) -> List<Text> {
+pub fn Story.explanation(self, roster: Roster, ranking: Ranking) -> List<Text> {
   some(:noticed(:judged(verdict, _))) = @entries.get((:judged, none))?.happening else return []
-  verdict_lines(roster, verdict)
+  verdict_lines(roster, ranking, verdict)
 }
 
 pub fn Story.lines(self, roster: Roster) -> List<Text> {
