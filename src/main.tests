@@ -16,10 +16,15 @@ fn expect_story(script: [u8], story: [u8]) {
   })
 }
 
+fn transcript(name: Str) -> Text {
+  (_, story) = transcripts.first_where(file => file.0 == "{name}.out") else panic("no such file")
+  story.utf8_lossy()
+}
+
 // Plays the instructions that are echoed in a file of test/transcripts, and expects just that file.
 fn expect_transcript(name: Str) {
-  (_, story) = transcripts.first_where(file => file.0 == "{name}.out") else panic("no such file")
-  instructions = story.utf8_lossy().lines().filter_map(line => line.strip_prefix("> ")).join("\n")
+  story = transcript(name)
+  instructions = story.lines().filter_map(line => line.strip_prefix("> ")).join("\n")
   expect_story(instructions, story)
 }
 
@@ -313,6 +318,18 @@ test "a mistake stops the script, after what came before it" with scenarios {
   })
 }
 
+test "0 and 40 are committed, and a temperature beyond them is a mistake" with scenarios {
+  degrees = each("40.1", "-0.1", "210", "-300", "1e3", "1e99")
+  script = "panels A B\nchange A 06:00 40\nchange A 22:00 0\nchange A 12:00 {degrees}\nstatus\n"
+  with_tool(() => {
+    expect run_command("", input: script) == CommandResult {
+      exit_code: 1,
+      stdout: transcript("coldest_and_hottest"),
+      stderr: "majority: line 4: `{degrees}` isn't a temperature such as 21 or 18.5, from 0 to 40\n",
+    }
+  })
+}
+
 test "a name with a # is a mistake, and doesn't take the later panels with it" with scenarios {
   with_tool(() => {
     expect run_command("", input: "panels Alder Birch Annex#1 Annex#2 Cedar\n") == CommandResult {
@@ -361,5 +378,6 @@ test "an empty script, a missing one, and help" with scenarios {
     help = run_command("--help").stdout
     expect help.contains("change PANEL HH:MM DEGREES") and help.contains("regroup PANEL")
     expect help.contains("auto on, auto off") and help.contains("prefer PANEL")
+    expect help.contains("from 0 to 40")
   })
 }
