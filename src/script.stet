@@ -1,7 +1,7 @@
 // Reads the lines of a script of outages, repairs and changes.
 import unicode
 import ./group { Group, PanelId }
-import ./timetable { Celsius, Change, MinuteOfDay, Setting }
+import ./timetable { Change, Degrees, MinuteOfDay, Setting }
 
 // The panels' names, in the order of the `panels` line.
 pub type Roster { pub readonly names: List<Text>, ids: Map<Text, PanelId> }
@@ -139,7 +139,7 @@ fn parse_change(operands: [Text], roster: Roster) -> Instruction {
   until = parse_until(operands[3..], usage)
   leader = roster.id_of(name)
   from = parse_time(time) else fail Mistake.bad_time(time)
-  temperature = Celsius.read(degrees) else fail Mistake.bad_temperature(degrees)
+  temperature = Degrees.read(degrees) else fail Mistake.bad_temperature(degrees)
   :change(leader, :set(Setting { from, temperature }), until)
 }
 

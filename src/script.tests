@@ -15,7 +15,7 @@ test parse {
   "split A|B Č"                   => :split([Group.of([0]), Group.of([1, 2])])
   "join"                          => :join
   "change B 6:30 18.5"            => :change(1, :set(Setting { from: 390, temperature: 18.5 }), none)
-  "change A 23:59 -2"             => :change(0, :set(Setting { from: 1439, temperature: -2.0 }), none)
+  "change A 23:59 40"             => :change(0, :set(Setting { from: 1439, temperature: 40.0 }), none)
   "change A 00:00 5 until commit" => :change(0, :set(Setting { from: 0, temperature: 5.0 }), :commit)
   "regroup Č"                     => :change(2, :regroup, none)
   "regroup A until attempt"       => :change(0, :regroup, :attempt)
@@ -81,6 +81,17 @@ test "a change or a regroup pauses only at a stage" {
 test "a time is hours and minutes of one day" {
   time = each("24:00", "06:60", "6", "6:0", ":30", "-1:00", "006:00", "06:00:00")
   expect parse("change A {time} 20") fails :bad_time(_)
+}
+
+test "a temperature is taken as written just if it's from 0 to 40" {
+  for tenths in -3000..=3000 {
+    line = "change A 06:00 {Degrees.units(tenths)}"
+    if 0 <= tenths <= 400 {
+      expect parse(line) is :change(_, :set(setting), _) and setting.temperature.units == tenths
+    } else {
+      expect parse(line) fails :bad_temperature(_)
+    }
+  }
 }
 
 test "the panels come first, and have distinct, printable names" {

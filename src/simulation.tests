@@ -64,7 +64,8 @@ fn random_script(edit rng: random.Rng, panel_count: Int) -> List<Command> {
       11 | 12 => script.push(:prefer(one))
       else => {
         until: Pause? = if rng.chance(0.2) { none } else { rng.choice(Pause.all) }
-        change = Command.change(one, rng.below(24), script.size, until)
+        degrees = script.count(command => command is :change(_, _, _, _)) % 41
+        change = Command.change(one, rng.below(24), degrees, until)
         script.push(if rng.chance(0.3) { :regroup(one, until) } else { change })
         if rng.chance(0.2) { script += [:off(several), :resume, :on(several)] }
       }

@@ -1,7 +1,8 @@
 // The heating timetable that the panels vote on.
 
 pub type MinuteOfDay = Int where 0 <= it < 24 * 60
-pub type Celsius = Decimal(1)
+pub type Degrees = Decimal(1)
+pub type Celsius = Degrees where 0 <= it <= 40
 
 // From this time of day, heat to this temperature.
 pub data Setting { from: MinuteOfDay, temperature: Celsius }

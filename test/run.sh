@@ -16,10 +16,10 @@ expect_exit() {
 # 300 buildings go dark one by one, with a change after each.
 awk 'BEGIN {
   printf "panels"; for (i = 0; i < 300; i++) printf " P%d", i; print ""
-  for (i = 299; i > 0; i--) { print "off P" i; print "change P0 06:00", i }
+  for (i = 299; i > 0; i--) { print "off P" i; print "change P0 06:00", i / 10 }
 }' > shrink
 expect_exit 0 shrink
-expect_last "P0 committed timetable 299: 06:00 1°C."
+expect_last "P0 committed timetable 299: 06:00 0.1°C."
 
 # The same with automatic regroups and no change between, and then they all come back.
 awk 'BEGIN {
