@@ -35,6 +35,7 @@ A regroup is a change that sets nothing, so every rule here about a change is ab
 13. Within a script, an attempt keeps one name, and no two attempts share a name.
 14. If a group's explanation says that an attempt failed, with no warning under it, a regroup that's
     entered in that group and committed right then is rid of it: no timetable ever builds on it.
+15. No timetable has a temperature below 0 or above 40.
 
 ## Other rules that a user would notice
 
@@ -59,7 +60,7 @@ A regroup is a change that sets nothing, so every rule here about a change is ab
 - "Failed" isn't final by itself. A panel forgets an attempt only when it commits that change or a
   later one. So if the panel that never recorded it drops out first, the attempt is unresolved again,
   and its change can take effect.
-- A temperature is in Celsius, with at most one decimal place, and has no range of its own.
+- A temperature is in Celsius, with at most one decimal place.
 - Names are case-sensitive, and can't have a comma, a bar, a #, a control character or any kind of
   space, such as a no-break one. Nor can a name be all invisible characters.
 - A line ends with LF or CR LF. A carriage return inside a line is a mistake.

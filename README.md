@@ -34,7 +34,7 @@ With no file it reads standard input, and answers each line as you type it.
 | `off PANEL...`, `on PANEL...` | Cuts or restores their power. |
 | `split PANEL... \| PANEL...` | Cuts each part off from the others. The panels that it doesn't name are one more part. |
 | `join` | Repairs every link. |
-| `change PANEL HH:MM DEGREES` | Enters a change at that panel: from that time of day, heat to that temperature. |
+| `change PANEL HH:MM DEGREES` | Enters a change at that panel: from that time of day, heat to that temperature, which must be from 0 to 40, both included. |
 | `change ... until attempt`, `change ... until commit` | Pauses the change with those messages on their way, so that an outage can interrupt it. |
 | `regroup PANEL` | Enters a change that sets nothing, so that the panel's group becomes the one that decides, and its members catch up. It takes `until` too. |
 | `prefer PANEL` | Moves the panel to the top of the ranking, whether or not it has power, and prints the ranking. The others keep their order. |

@@ -14,7 +14,7 @@ import ./simulation { Simulation }
 //   on PANEL...                   restore it
 //   split PANEL... | PANEL...     cut the links between these parts and the rest
 //   join                          repair every link
-//   change PANEL HH:MM DEGREES    enter a change to the timetable at a panel
+//   change PANEL HH:MM DEGREES    enter a change at a panel, with DEGREES from 0 to 40
 //   change ... until attempt      pause it with its attempt still on the way
 //   change ... until commit       pause it with its commit still on the way
 //   regroup PANEL                 enter a change that sets nothing, to renew the deciding group

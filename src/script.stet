@@ -1,7 +1,7 @@
 // Reads the lines of a script of outages, repairs and changes.
 import unicode
 import ./group { Group, PanelId }
-import ./timetable { Change, Degrees, MinuteOfDay, Setting }
+import ./timetable { Celsius, Change, Degrees, MinuteOfDay, Setting }
 
 // The panels' names, in the order of the `panels` line.
 pub type Roster { pub readonly names: List<Text>, ids: Map<Text, PanelId> }
@@ -51,7 +51,7 @@ pub fn Mistake.message(self) -> Text {
     :named_twice(name) => "`{name}` is named twice"
     :unknown_instruction(word) => "`{word}` isn't an instruction (see --help)"
     :bad_time(word) => "`{word}` isn't a time from 00:00 to 23:59"
-    :bad_temperature(word) => "`{word}` isn't a temperature such as 21 or 18.5"
+    :bad_temperature(word) => "`{word}` isn't a temperature such as 21 or 18.5, from 0 to 40"
   }
 }
 
@@ -139,7 +139,7 @@ fn parse_change(operands: [Text], roster: Roster) -> Instruction {
   until = parse_until(operands[3..], usage)
   leader = roster.id_of(name)
   from = parse_time(time) else fail Mistake.bad_time(time)
-  temperature = Degrees.read(degrees) else fail Mistake.bad_temperature(degrees)
+  temperature = parse_temperature(degrees) else fail Mistake.bad_temperature(degrees)
   :change(leader, :set(Setting { from, temperature }), until)
 }
 
@@ -165,3 +165,5 @@ fn parse_time(word: Str) -> MinuteOfDay? {
   if hour >= 24 or minute >= 60 { return none }
   Int(hour) * 60 + Int(minute)
 }
+
+fn parse_temperature(word: Str) -> Celsius? { Celsius.of(try Degrees.read(word)) }

@@ -49,7 +49,7 @@ test complaint {
   "join A"                => "expected `join`"
   "panels D"              => "the panels have been named already"
   "heat"                  => "`heat` isn't an instruction (see --help)"
-  "change A 06:00 18.25"  => "`18.25` isn't a temperature such as 21 or 18.5"
+  "change A 06:00 18.25"  => "`18.25` isn't a temperature such as 21 or 18.5, from 0 to 40"
 }
 
 type Piece = letter | hash | bar | space
