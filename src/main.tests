@@ -343,6 +343,27 @@ test "a name with a # is a mistake, and doesn't take the later panels with it" w
   })
 }
 
+test "numbered buildings don't vanish into a comment" with scenarios {
+  with_tool(() => {
+    expect_mistake(
+      "panels Block #1 Block #2\nstatus\n",
+      "`#1` can't be a name, and a comment here can't begin with # and a digit",
+    )
+  })
+}
+
+test "a # and a digit may begin a line, or be inside a comment" with scenarios {
+  script = "#1 of the scripts\npanels A B # 2 buildings, #1 and #2\nstatus #now\n"
+    + "change A 06:00 -0.1\nstatus\n"
+  with_tool(() => {
+    expect run_command("", input: script) == CommandResult {
+      exit_code: 1,
+      stdout: transcript("comments"),
+      stderr: "majority: line 4: `-0.1` isn't a temperature such as 21 or 18.5, from 0 to 40\n",
+    }
+  })
+}
+
 test "a character that can't be seen neither merges two panels nor adds one" with scenarios {
   with_tool(() => {
     expect_mistake(
