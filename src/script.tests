@@ -52,24 +52,47 @@ test complaint {
   "change A 06:00 18.25"  => "`18.25` isn't a temperature such as 21 or 18.5, from 0 to 40"
 }
 
-type Piece = letter | hash | bar | space
+type Piece = letter | digit | hash | bar | space
 
-test "a line's words come whole, up to the first that begins with a #" (pieces: List<Piece>) {
+// The line's words, or the message if it's a mistake.
+fn reading_of(line: Str) -> (List<Text>, Text) {
+  words = words_of(line) catch mistake { return ([], mistake.message()) }
+  (words, "")
+}
+
+test "a line's words come whole up to its comment, which can't swallow a number" (
+  pieces: List<Piece>,
+) {
   var line = "", words = List<Text>(), is_in_word = false
   for piece in pieces {
-    char = ["a", "#", "|", " "][Int(piece)]
+    char = ["a", "7", "#", "|", " "][Int(piece)]
     line.add(char)
-    if piece is :letter | :hash and is_in_word {
+    if piece is :letter | :digit | :hash and is_in_word {
       words[words.size - 1].add(char)
     } else if piece is not :space {
       words.push(char)
     }
 
-    is_in_word = piece is :letter | :hash
+    is_in_word = piece is :letter | :digit | :hash
   }
 
   comment = words.find_where(word => word.starts_with("#")) else words.size
-  expect words_of(line) == words[..comment]
+  if 0 < comment < words.size and words[comment].starts_with("#7") {
+    expect reading_of(line).1.starts_with("`{words[comment]}` ")
+  } else {
+    expect words_of(line) == words[..comment]
+  }
+}
+
+test "after any instruction, only a digit from 0 to 9 keeps a # from starting a comment" {
+  instruction = each("panels A", "off A", "split A|", "change A 06:00 21", "status")
+  for char in "0123456789".chars {
+    expect reading_of("{instruction} #{char}b c").1.starts_with("`#{char}b` ")
+  }
+
+  for char in "/:-#a ٣²１".chars {
+    expect words_of("{instruction} #{char}1 #2") == words_of(instruction)
+  }
 }
 
 test "a change or a regroup pauses only at a stage" {
