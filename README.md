@@ -42,7 +42,10 @@ With no file it reads standard input, and answers each line as you type it.
 | `resume` | Delivers the paused messages where they can still arrive, and loses the rest. |
 | `status` | Shows each panel's timetable and attempts, and explains each group. It shows the ranking too, while that differs from the `panels` line. |
 
-A word that begins with `#` starts a comment, which runs to the end of the line.
+A word that begins with `#` starts a comment, which runs to the end of the line. But after an
+instruction on the same line, a word that begins with `#` and a digit from 0 to 9 is a mistake, so that
+`panels Block #1 Block #2` can't lose its panels. Such a word is fine as a line's first word, where it
+starts a comment, and inside a comment that has already begun.
 
 The exit code is 0 even if changes are refused, 1 for a mistake in the script, and 2 for a wrong
 option or a file that can't be read. It's 101 if the output can't be written, and 141 for a closed

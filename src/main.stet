@@ -7,7 +7,8 @@ import ./simulation { Simulation }
 
 // Simulates heating control panels that use dynamic voting, and explains their decisions.
 //
-// The script has one instruction on each line. A word that begins with # starts a comment.
+// The script has one instruction on each line. A word that begins with # starts a comment, but
+// after an instruction, one that begins with # and a digit is a mistake.
 //
 //   panels NAME...                name the panels, highest rank first
 //   off PANEL...                  cut their power

@@ -23,6 +23,7 @@ pub type Instruction =
 pub type Mistake =
   | not_utf8
   | stray_return
+  | numbered_comment(Text)
   | usage(Text)
   | panels_not_first
   | panels_again
@@ -38,6 +39,8 @@ pub fn Mistake.message(self) -> Text {
   match self {
     :not_utf8 => "the line isn't UTF-8"
     :stray_return => "the line has a carriage return inside it, and only a line feed ends a line"
+    :numbered_comment(word) =>
+      "`{word}` can't be a name, and a comment here can't begin with # and a digit"
     :usage(form) => "expected `{form}`"
     :panels_not_first => "a script begins with `panels NAME...`"
     :panels_again => "the panels have been named already"
@@ -61,7 +64,14 @@ pub fn words_of(line: [u8]) -> List<Text> {
   text = line.utf8() else fail Mistake.not_utf8
   if text.trim().has('\r') { fail Mistake.stray_return }
   var words = text.replace("|", " | ").words().map(word => copy word)
-  if words.find_where(word => word.starts_with("#")) is some(comment) { words.truncate(comment) }
+  comment = words.find_where(word => word.starts_with("#")) else return words
+
+  // In `panels Block #1 Block #2`, a comment would silently take the panels with it.
+  if comment > 0 and words[comment].get(1) is some('0'..='9') {
+    fail Mistake.numbered_comment(words[comment])
+  }
+
+  words.truncate(comment)
   words
 }
 
