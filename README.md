@@ -47,6 +47,8 @@ instruction on the same line, a word that begins with `#` and a digit from 0 to 
 `panels Block #1 Block #2` can't lose its panels. Such a word is fine as a line's first word, where it
 starts a comment, and inside a comment that has already begun.
 
+Names that only look alike are different names, such as `Café` with its accent encoded in two ways.
+
 The exit code is 0 even if changes are refused, 1 for a mistake in the script, and 2 for a wrong
 option or a file that can't be read. It's 101 if the output can't be written, and 141 for a closed
 pipe.

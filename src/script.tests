@@ -131,6 +131,11 @@ test "a name may have a joiner among its letters" {
   expect panels_in("panels خانه\u{200c}ها B") == ["خانه\u{200c}ها", "B"]
 }
 
+test "names that only look alike are different names" {
+  alike: List<Text> = ["Caf\u{e9}", "Cafe\u{301}", "A", "A\u{200b}", "\u{410}"]
+  expect panels_in("panels {alike.join(" ")}") == alike
+}
+
 // The panels that the line sets up, or none if it's a mistake.
 fn panels_in(line: Str) -> List<Text>? {
   roster = Roster.parse(words_of(line)) catch _ { return none }
