@@ -85,7 +85,7 @@ proof fn delivery_makes_progress(was: Network, now: Network, paused: Size, react
 
   next = waiting(was, paused)[0]
   if was.wiring.reaches(next.from, next.to) {
-    prove now.panels == was.panels.with_item_at(next.to, now.panels[next.to])
+    prove identical(now.panels, was.panels.with_item_at(next.to, now.panels[next.to]))
   }
 
   prove now.in_flight.items() == now.in_flight.items()[..paused] + waiting(now, paused)

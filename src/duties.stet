@@ -20,7 +20,7 @@ pub spec fn Step.keeps_disk(self) -> Bool {
   @after.promised == @before.promised and @after.memory == @before.memory
 }
 
-pub spec fn Step.ignores(self) -> Bool { @after == @before and @reaction.message is none }
+pub spec fn Step.ignores(self) -> Bool { identical(@after, @before) and @reaction.message is none }
 
 pub spec fn Step.stops(self) -> Bool { @after.task is :idle and @reaction.message is none }
 
@@ -36,7 +36,7 @@ pub spec fn Step.starts(self, change: Change, ranking: Ranking) -> Bool {
 
 pub spec fn Step.answers(self, round: Round) -> Bool {
   if round < @before.promised {
-    return @after == @before and @reaction.message == :outdated(round, @before.promised)
+    return identical(@after, @before) and @reaction.message == :outdated(round, @before.promised)
   }
 
   @after.task == @before.task

@@ -79,7 +79,7 @@ proof fn others_stay_paused(instruction: Instruction, was: Network, now: Network
   require now.panels.size == was.panels.size
   require was.in_flight.items().is_prefix_of(now.in_flight.items())
   require every id, panel in now.panels {
-    panel == was.panels[id]
+    identical(panel, was.panels[id])
       or instruction is :off(dark) and dark.has(id)
       or instruction is :change(leader, _, _) and was.wiring.links(leader, id)
   }

@@ -27,7 +27,7 @@ pub spec fn has_only_asked(now: Network, start: Network, leader: PanelId) -> Boo
     and every id, panel in now.panels {
       panel.memory == start.panels[id].memory
         and (id == leader or panel.task == start.panels[id].task)
-        and (start.wiring.reaches(leader, id) or panel == start.panels[id])
+        and (start.wiring.reaches(leader, id) or identical(panel, start.panels[id]))
     }
 }
 

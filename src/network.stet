@@ -216,7 +216,7 @@ pub spec fn Network.has_handled(
 ) -> Bool {
   if id >= earlier.panels.size or @panels.size != earlier.panels.size { return false }
   Step { before: earlier.panels[id], event, after: @panels[id], reaction }.is_diligent()
-    and every other, panel in @panels { other == id or panel == earlier.panels[other] }
+    and every other, panel in @panels { other == id or identical(panel, earlier.panels[other]) }
     and @attempted == earlier.attempted + attempted_in(reaction)
 }
 

@@ -60,7 +60,7 @@ pub spec fn is_refused(now: Network, start: Network) -> Bool {
 // The panels that have no power, or are beyond a split from this one, are just as they were.
 pub spec fn spares_others(now: Network, start: Network, leader: PanelId) -> Bool {
   now.panels.size == start.panels.size and every id, panel in now.panels {
-    start.wiring.reaches(leader, id) or panel == start.panels[id]
+    start.wiring.reaches(leader, id) or identical(panel, start.panels[id])
   }
 }
 
@@ -135,6 +135,6 @@ pub proof fn stays_under_way(
   longer: [Envelope],
 ) {
   require is_under_way(attempt, was, queue), every envelope in queue { longer.has(envelope) }
-  require every id in attempt.group.members { now.get(id) == was.get(id) }
+  require every id in attempt.group.members { identical(now.get(id), was.get(id)) }
   claim is_under_way(attempt, now, longer)
 }

@@ -119,7 +119,7 @@ fn deliver_until(edit network: Network, paused: Size, until: Stage?, edit story:
   claim keeps_attempts_going(network, old network, paused)
   claim until is not none or network.in_flight.size == paused
   claim if old network.in_flight.size == paused {
-    network.panels == old network.panels and network.in_flight.size == paused
+    identical(network.panels, old network.panels) and network.in_flight.size == paused
   }
 
   claim every leader: PanelId {
@@ -184,7 +184,7 @@ spec fn has_relayed(now: Network, was: Network, paused: Size, reaction: Reaction
       now.has_handled(was, next.to, :heard(next.from, next.message), reaction)
         and waiting(now, paused) == queue[1..] + was.sent_by(next.to, reaction)
     } else {
-      now.panels == was.panels and waiting(now, paused) == queue[1..]
+      identical(now.panels, was.panels) and waiting(now, paused) == queue[1..]
     }
 }
 

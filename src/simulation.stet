@@ -154,7 +154,7 @@ fn Simulation.switch_off(edit self, group: Group) {
 
 fn Simulation.switch_on(edit self, group: Group) {
   claim @network.follows(old @network)
-  claim @network.panels == old @network.panels
+  claim identical(@network.panels, old @network.panels)
     and @network.in_flight.items() == (old @network).in_flight.items()
   claim @network.attempted == old @network.attempted
   claim rewires(:on(group), old @network.wiring, @network.wiring)
