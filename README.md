@@ -156,6 +156,7 @@ the argument.
 - An attempt adds its change to the newest timetable among that commit and those attempts.
 - A regroup's timetable has the next number after the one that it builds on, and just the same
   settings.
+- An attempt keeps one leader, number and try, and no two attempts ever have all three in common.
 - A power cut leaves a panel's timetable, attempts and promise as they were.
 - The groups that the command explains are just those that can hear each other. Every panel with
   power is in exactly one, and at most one of them may make changes.
@@ -232,5 +233,5 @@ rule that says that a change goes through assumes that this doesn't happen.
   src/model.tests. They have up to six panels, splits of many parts, regroups by hand and automatic
   ones, changes of ranking, several paused changes at once, and leaders that lose and regain power
   during a pause.
-- That an attempt keeps one name, and no two share one.
+- That an attempt's name is printed from its leader, number and try, and that the tries count from 1.
 - What exactly becomes of a paused change that is interrupted or overtaken, by the same comparison.

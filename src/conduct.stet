@@ -17,6 +17,7 @@ pub spec fn Step.is_proper(self) -> Bool {
     and @after.promised >= @before.promised
     and @keeps_memory()
     and @keeps_task()
+    and @counts_tries()
     and (@reaction.message is not some(message) or @may_send(message))
 }
 
@@ -39,6 +40,14 @@ pub spec fn Step.keeps_task(self) -> Bool {
     :confirming(now) => @awaits(now.attempt)
       and every member in now.recorded_by { @has_word_from(member, now.attempt) }
   }
+}
+
+// No count goes down, and an attempt has the next try at its number.
+pub spec fn Step.counts_tries(self) -> Bool {
+  every version: Size { @after.tries_at(version) >= @before.tries_at(version) }
+    and (@reaction.message is not some(:attempt(sent))
+      or @before.tries_at(sent.timetable.version) + 1 == sent.try_number
+        and @after.tries_at(sent.timetable.version) == sent.try_number)
 }
 
 pub spec fn Step.may_send(self, message: Message) -> Bool {

@@ -8,6 +8,9 @@ pub spec fn Network.follows(self, earlier: Network) -> Bool {
     and every session: Session {
       not earlier.ledger.is_decided(session) or @ledger.is_decided(session)
     }
+    and every session: Session {
+      not earlier.ledger.is_proposed(session) or @ledger.is_proposed(session)
+    }
     and every id, panel in @panels {
       panel.memory.committed.round >= earlier.panels[id].memory.committed.round
     }

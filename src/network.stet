@@ -1,6 +1,6 @@
 // A simulated network of panels. Its caller decides when each message arrives and when each leader
 // stops waiting, so messages can be lost, delayed, reordered and repeated.
-part entitlement, guarantees, provenance
+part entitlement, guarantees, naming, provenance
 
 import ./conduct { Step }
 import ./group { Group, PanelId, same_members, successors_overlap }
@@ -8,7 +8,7 @@ import ./ledger {
   Ledger, builds_on_decided, hears_of, step_describes_others, step_describes_panel, step_extends,
   step_keeps_valid, step_sends_truth, stays_true,
 }
-import ./memory { Memory, Round, Session }
+import ./memory { Memory, Round, Session, installation }
 import ./panel { Event, Message, Panel, Reaction }
 import ./ranking { Ranking }
 import ./timetable { Change, settings_were_entered }
@@ -34,6 +34,7 @@ pub type Network {
   claim @ledger.installed.group == @everyone
     and every id, _ in @ledger.promises { id < @panels.size }
   claim draws_only_on(@ledger, @attempted)
+  claim names_apart(@ledger, @panels)
   claim every id, panel in @panels { panel.id == id and @ledger.describes(panel) }
   claim every envelope in @in_flight { @ledger.vouches_for(envelope.from, envelope.message) }
   claim every envelope in @in_flight { envelope.message.recipients(@everyone).has(envelope.to) }
@@ -166,6 +167,7 @@ fn Network.step(edit self, id: PanelId, event: Event) -> Reaction {
   reaction = @panels[id].handle(event)
   spec step = Step { before, event, after: @panels[id], reaction }
   proof step_draws_on_attempted(ledger, step, @attempted)
+  proof step_keeps_names_apart(ledger, step, others, @panels)
   @attempted = proof_only(@attempted + attempted_in(reaction))
   @ledger = proof_only(ledger.after(step))
   proof {

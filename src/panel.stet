@@ -65,6 +65,8 @@ pub fn Panel.new(id: PanelId, everyone: Group) -> Panel {
   Panel { id, promised: installation, memory: Memory.new(everyone), tries: Map(), task: :idle }
 }
 
+pub fn Panel.tries_at(self, version: Size) -> Int { @tries.get(version) else 0 }
+
 pub fn Panel.handle(edit self, event: Event) -> Reaction {
   claim Step { before: old self, event, after: self, reaction: result }.is_proper()
   claim Step { before: old self, event, after: self, reaction: result }.is_diligent()
@@ -165,8 +167,8 @@ fn Panel.decide(edit self, gathered: Gathering) -> Reaction {
 
   timetable = verdict.newest().timetable.with_change(gathered.change)
   top_ranked = gathered.ranking.top_of(verdict.group) else panic("every panel is ranked")
-  @tries.increment(timetable.version)
-  try_number = @tries[timetable.version]
+  try_number = @tries_at(timetable.version) + 1
+  @tries[timetable.version] = try_number
   attempt = Session {
     round: gathered.round,
     group: verdict.group,
