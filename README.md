@@ -156,6 +156,8 @@ the argument.
 - An attempt adds its change to the newest timetable among that commit and those attempts.
 - A regroup's timetable has the next number after the one that it builds on, and just the same
   settings.
+- A failed attempt is picked for a warning exactly if the group's newest unresolved attempt was built
+  on it, directly or through others.
 - An attempt keeps one leader, number and try, and no two attempts ever have all three in common.
 - A power cut leaves a panel's timetable, attempts and promise as they were.
 - The groups that the command explains are just those that can hear each other. Every panel with

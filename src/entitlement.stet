@@ -86,6 +86,12 @@ proof fn allowed_is_entitled(
     }
   }
 
+  prove every failure in verdict.failed {
+    ledger.is_proposed(failure.attempt)
+      and any other in group.members { resolves(other, memories[other], failure.attempt) }
+  }
+
+  prove every attempt in verdict.unresolved { ledger.is_proposed(attempt) }
   prove every report in reports {
     every attempt in report.memory.attempts {
       verdict.unresolved.has(attempt)

@@ -24,15 +24,14 @@ pub fn verdict_lines(roster: Roster, ranking: Ranking, verdict: Verdict) -> List
     lines.push("    {share_sentence(roster, ranking, group, attempt)}")
   }
 
-  newest = verdict.newest()
   for failure in verdict.failed {
     witness = roster.names[failure.witness]
     lines.push(
       "  {attempt_name(roster, failure.attempt)} failed, since {witness} never recorded it."
     )
 
-    if newest.lineage.has(failure.attempt.round) {
-      heir = attempt_name(roster, newest)
+    if verdict.carries_forward(failure) {
+      heir = attempt_name(roster, verdict.newest())
       lines.push("    But {heir} built on it, so its change may still take effect.")
     }
   }

@@ -4,6 +4,7 @@ part ledger_steps
 
 import ./conduct { Step }
 import ./group { PanelId, successors_overlap }
+import ./lineage { Lineage }
 import ./memory { Memory, Round, Session, installation }
 import ./panel { Message, Panel }
 import ./verdict { Report, Verdict, is_listed, is_remembered }
@@ -67,6 +68,8 @@ pub spec fn Proposal.follows_verdict(self) -> Bool {
     and @session.group == @verdict.group
     and @session.timetable.builds_on(@verdict.newest().timetable)
     and @session.timetable.version == @verdict.newest().timetable.version + 1
+    and @session.ancestors == @verdict.newest().ancestors + [@verdict.newest().round]
+    and @session.lineage == @verdict.next_lineage()
 }
 
 pub spec fn Ledger.justifies(self, proposal: Proposal) -> Bool {
@@ -78,9 +81,12 @@ pub spec fn Ledger.justifies(self, proposal: Proposal) -> Bool {
 }
 
 pub spec fn Ledger.is_valid(self) -> Bool {
-  @installed.round == installation and every round, proposal in @proposals {
-    proposal.session.round == round and @justifies(proposal)
-  }
+  @installed.round == installation
+    and @installed.ancestors.is_empty()
+    and @installed.lineage == Lineage.new()
+    and every round, proposal in @proposals {
+      proposal.session.round == round and @justifies(proposal)
+    }
 }
 
 // These grounds allow a change, and hide nothing that was recorded up to this round.

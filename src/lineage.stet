@@ -15,11 +15,20 @@ pub fn Lineage.followed_by(self, round: Round) -> Lineage {
 }
 
 pub fn Lineage.has(self, round: Round) -> Bool {
-  var rest = @newest
-  while rest is some(link) {
+  claim result == @lists(round)
+
+  var rest = self
+  while rest.newest is some(link) {
+    invariant rest.lists(round) == @lists(round)
+
     if link.round <= round { return link.round == round }
-    rest = link.earlier.newest
+    rest = link.earlier
   }
 
   false
+}
+
+pub spec fn Lineage.lists(self, round: Round) -> Bool {
+  link = @newest else return false
+  link.round == round or (round < link.round and link.earlier.lists(round))
 }

@@ -17,7 +17,12 @@ pub data Session {
   timetable: Timetable,
   try_number: Int = 1,  // among its leader's attempts at this timetable's number
   lineage: Lineage = Lineage.new(),
+  // The round of every session that led to this one. No panel stores or sends it.
+  ancestors: ProofOnly<List<Round>> = proof_only([]),
 }
+
+// Directly, or through other sessions.
+pub spec fn Session.is_built_on(self, round: Round) -> Bool { @ancestors.has(round) }
 
 pub type Memory {
   pub readonly committed: Session,

@@ -1,6 +1,6 @@
 // A simulated network of panels. Its caller decides when each message arrives and when each leader
 // stops waiting, so messages can be lost, delayed, reordered and repeated.
-part entitlement, guarantees, naming, provenance
+part ancestry, entitlement, guarantees, naming, provenance
 
 import ./conduct { Step }
 import ./group { Group, PanelId, same_members, successors_overlap }
@@ -12,7 +12,7 @@ import ./memory { Memory, Round, Session, installation }
 import ./panel { Event, Message, Panel, Reaction }
 import ./ranking { Ranking }
 import ./timetable { Change, settings_were_entered }
-import ./verdict { Report, Verdict }
+import ./verdict { FailedAttempt, Report, Verdict }
 import ./wiring { Wiring, are_apart }
 
 pub data Envelope { from: PanelId, to: PanelId, message: Message }

@@ -165,7 +165,8 @@ fn Panel.decide(edit self, gathered: Gathering) -> Reaction {
   notice = Notice.judged(verdict, gathered.change)
   if not verdict.allows_change() { return Reaction { notice } }
 
-  timetable = verdict.newest().timetable.with_change(gathered.change)
+  parent = verdict.newest()
+  timetable = parent.timetable.with_change(gathered.change)
   top_ranked = gathered.ranking.top_of(verdict.group) else panic("every panel is ranked")
   try_number = @tries_at(timetable.version) + 1
   @tries[timetable.version] = try_number
@@ -176,6 +177,7 @@ fn Panel.decide(edit self, gathered: Gathering) -> Reaction {
     timetable,
     try_number,
     lineage: verdict.next_lineage(),
+    ancestors: proof_only(parent.ancestors + [parent.round]),
   }
 
   @task = :confirming(Confirming { attempt, recorded_by: [] })

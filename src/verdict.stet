@@ -26,7 +26,7 @@ pub fn Verdict.of(reports: [Report]) -> Verdict {
   attempts = attempts_after(committed, reports)
   for done, attempt in attempts {
     invariant every kept in unresolved { is_unresolved(kept, committed, reports) }
-    invariant every failure in failed { has_failed(failure, reports) }
+    invariant every failure in failed { has_failed(failure, committed, reports) }
     invariant every seen in attempts[..done] { is_listed(seen.round, unresolved, failed) }
 
     match reports.first_where(report => report.disproves(attempt)) {
@@ -86,6 +86,11 @@ pub fn Verdict.next_lineage(self) -> Lineage {
   if @unresolved.is_empty() { parent.lineage } else { parent.lineage.followed_by(parent.round) }
 }
 
+// Whether a change that's made on this verdict would have the failed attempt's change in it.
+pub fn Verdict.carries_forward(self, failure: FailedAttempt) -> Bool {
+  @newest().lineage.has(failure.attempt.round)
+}
+
 pub spec fn Verdict.is_satisfied(self) -> Bool {
   @group.satisfies(@committed.group, @committed.top_ranked)
     and every attempt in @unresolved { @group.satisfies(attempt.group, attempt.top_ranked) }
@@ -107,7 +112,7 @@ pub spec fn Verdict.is_drawn_from(self, reports: [Report]) -> Bool {
     and any report in reports { report.memory.committed == @committed }
     and every report in reports { report.memory.committed.round <= @committed.round }
     and every attempt in @unresolved { is_unresolved(attempt, @committed, reports) }
-    and every failure in @failed { has_failed(failure, reports) }
+    and every failure in @failed { has_failed(failure, @committed, reports) }
     and every report in reports {
       every attempt in report.memory.attempts {
         attempt.round <= @committed.round or is_listed(attempt.round, @unresolved, @failed)
@@ -121,10 +126,12 @@ pub spec fn is_unresolved(attempt: Session, committed: Session, reports: [Report
     and every report in reports { not report.disproves(attempt) }
 }
 
-pub spec fn has_failed(failure: FailedAttempt, reports: [Report]) -> Bool {
-  is_remembered(failure.attempt, reports) and any report in reports {
-    report.from == failure.witness and report.disproves(failure.attempt)
-  }
+pub spec fn has_failed(failure: FailedAttempt, committed: Session, reports: [Report]) -> Bool {
+  is_remembered(failure.attempt, reports)
+    and failure.attempt.round > committed.round
+    and any report in reports {
+      report.from == failure.witness and report.disproves(failure.attempt)
+    }
 }
 
 pub spec fn is_remembered(attempt: Session, reports: [Report]) -> Bool {
