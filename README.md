@@ -190,10 +190,13 @@ regroup that may follow it.
 
 ### For a whole script
 
-src/runs.stet and src/preferring.stet state these. The first four hold after any script.
+src/runs.stet and src/preferring.stet state these. The first five hold after any script.
 
 - A refused change never takes effect, unless it's entered again and allowed. For a refused regroup,
   any instruction that could start an automatic one counts as entering it again.
+- If a group may make changes and regroups, with no pause, it's rid of each attempt that had just
+  then failed for it with no warning. Whatever follows, no panel commits that attempt or anything
+  that's built on it.
 - Restoring all power and links lets the next change through.
 - With automatic regrouping on and nothing paused, a group that may make changes is settled.
 - `prefer` leaves every panel with just the settings and the attempts that it had, even if it starts
@@ -226,12 +229,13 @@ rule that says that a change goes through assumes that this doesn't happen.
   wins when several leaders ask at once. These tests use random faults.
 - That `until` pauses a change, and at the stage that it names. The proofs would also accept a change
   that was committed at once.
-- That automatic regrouping starts off, and that a regroup is rid of an attempt that failed with no
-  warning.
-- Reading scripts, including which panels there are, their order and which one a `prefer` names,
-  and exit codes 0, 1 and 2.
-- The words of each answer, including "may", "may not" and "refused", the reasons and counts, and the
-  printed ranking. Random scripts are compared line by line with a plain model of the spec, in
+- That automatic regrouping starts off.
+- Reading scripts, including which panels there are, their order, which one a `prefer` names, where
+  a comment starts, and exit codes 0, 1 and 2. A temperature's type keeps it from 0 to 40, and the
+  mistake for any other is tested.
+- The words of each answer, including "may", "may not" and "refused", the reasons, counts and
+  warnings, "formerly top-ranked", and the printed ranking.
+  Random scripts are compared line by line with a plain model of the spec, in
   src/model.tests. They have up to six panels, splits of many parts, regroups by hand and automatic
   ones, changes of ranking, several paused changes at once, and leaders that lose and regain power
   during a pause.

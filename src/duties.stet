@@ -76,6 +76,7 @@ pub spec fn Step.decides(self) -> Bool {
     and now.attempt.group == verdict.group
     and was.ranking.top_of(verdict.group) == now.attempt.top_ranked
     and now.attempt.timetable.history == verdict.newest().timetable.history + [was.change]
+    and now.attempt.ancestors == verdict.newest().ancestors + [verdict.newest().round]
     and now.recorded_by.is_empty()
     and @reaction.message == :attempt(now.attempt)
 }

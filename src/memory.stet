@@ -24,6 +24,11 @@ pub data Session {
 // Directly, or through other sessions.
 pub spec fn Session.is_built_on(self, round: Round) -> Bool { @ancestors.has(round) }
 
+// It comes after that round, and leaves its attempt out.
+pub spec fn Session.passes_over(self, round: Round) -> Bool {
+  round < @round and not @is_built_on(round)
+}
+
 pub type Memory {
   pub readonly committed: Session,
   pub readonly attempts: List<Session>,  // recorded since then, and not known to be committed

@@ -12,7 +12,7 @@ import ./memory { Memory, Round, Session, installation }
 import ./panel { Event, Message, Panel, Reaction }
 import ./ranking { Ranking }
 import ./timetable { Change, settings_were_entered }
-import ./verdict { FailedAttempt, Report, Verdict }
+import ./verdict { FailedAttempt, Report, Verdict, is_listed, is_remembered }
 import ./wiring { Wiring, are_apart }
 
 pub data Envelope { from: PanelId, to: PanelId, message: Message }

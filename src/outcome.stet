@@ -21,8 +21,8 @@ pub spec fn is_granted(
 }
 
 // It's by the leader's whole group, goes by the ranking as it is, ends with the change, and is
-// newer than what any member had. If they all had the same timetable and no attempt, it adds
-// nothing else.
+// newer than what any member had. It leaves out what failed with no warning. If they all had the
+// same timetable and no attempt, it adds nothing else.
 pub spec fn is_attempt_at(
   attempt: Session,
   start: Network,
@@ -34,6 +34,7 @@ pub spec fn is_attempt_at(
     and start.ranking.top_of(attempt.group) == attempt.top_ranked
     and attempt.timetable.history.last() == change
     and attempt.timetable.reflects(change)
+    and start.is_cleared_by(attempt)
     and every id, memory in start.memories() {
       not attempt.group.has(id) or attempt.timetable.version > memory.committed.timetable.version
     }
@@ -112,6 +113,7 @@ proof fn leader_decides(
     attempt_is_newer(was, now, leader, attempt, id)
   }
 
+  attempt_clears_failures(start, was, leader, verdict, attempt)
   prove will_be_recorded(attempt, now.panels[leader].task, waiting(now, paused))
 }
 

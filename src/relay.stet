@@ -6,7 +6,8 @@ import ./conduct { Step }
 import ./group { Group, PanelId }
 import ./memory { Memory, Round, Session }
 import ./network {
-  Envelope, Network, are_reports_of, attempt_is_newer, may_change, verdict_is_fair, was_promised,
+  Envelope, Network, are_reports_of, attempt_clears_failures, attempt_is_newer, may_change,
+  verdict_is_fair, was_promised,
 }
 import ./panel { Gathering, Message, Panel, Reaction, Task }
 import ./script { Stage }

@@ -27,6 +27,72 @@ pub fn refused_changes_never_take_effect(roster: Roster, script: [Instruction]) 
   proof_only(simulation.network.holds_only(allowed))
 }
 
+// After any script, take an attempt that the leader's group calls failed, with no warning. If that
+// group may make changes and regroups right then, no panel goes on to commit that attempt or
+// anything that's built on it, whatever the rest of the script does.
+pub fn a_regroup_is_rid_of_what_failed(
+  roster: Roster,
+  script: [Instruction],
+  leader: PanelId,
+  rest: [Instruction],
+) -> ProofOnly<Bool> {
+  claim result
+
+  var simulation = Simulation.new(roster)
+  for instruction in script { _ = simulation.run(instruction) }
+
+  spec before = simulation.network
+  verdicts = simulation.network.verdicts()
+  proof verdicts_show_entitlement(before, verdicts)
+  verdict = verdicts.first_where(each => each.group.has(leader) and each.allows_change())
+    else return proof_only(true)
+  _ = simulation.run(:change(leader, :regroup, none))
+  spec regrouped = simulation.network
+  for instruction in rest {
+    invariant simulation.network.follows(regrouped)
+
+    _ = simulation.run(instruction)
+  }
+
+  spec last = simulation.network
+  proof regroup_passes_over(before, regrouped, last, leader, verdict)
+  proof_only(is_rid_of_failures(last, verdict))
+}
+
+pub spec fn is_rid_of_failures(network: Network, verdict: Verdict) -> Bool {
+  every failure in verdict.failed {
+    every _, panel in network.panels {
+      (committed, round) = (panel.memory.committed, failure.attempt.round)
+      verdict.carries_forward(failure)
+        or not (committed.round == round or committed.is_built_on(round))
+    }
+  }
+}
+
+proof fn regroup_passes_over(
+  was: Network,
+  now: Network,
+  later: Network,
+  leader: PanelId,
+  verdict: Verdict,
+) {
+  require was.wiring.is_on(leader), was.is_verdict_on(was.group_of(leader), verdict)
+  require is_granted(now, was, leader, :regroup, none), later.follows(now)
+  claim is_rid_of_failures(later, verdict)
+
+  prove was.group_of(leader).has(leader)
+  prove every failure in verdict.failed {
+    every id, panel in later.panels {
+      if not verdict.carries_forward(failure) {
+        panel.memory.committed.round != failure.attempt.round
+          and not panel.memory.committed.is_built_on(failure.attempt.round)
+      }
+    }
+  } by {
+    stays_passed_over(now, later, leader, id, failure.attempt.round)
+  }
+}
+
 // After any script, once every panel has power and every link is repaired, they all commit the next
 // change, wherever it's entered.
 pub fn a_full_repair_always_helps(

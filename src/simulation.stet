@@ -4,7 +4,9 @@ part effects, preferring, regrouping, runs
 import ./explain { attempt_name, change_noun, names, timetable_text, verdict_lines }
 import ./group { Group, PanelId, same_members, survives_one_loss }
 import ./memory { Memory, Session }
-import ./network { Network, everyone_is_entitled, holds_only_attempted, is_settled, may_change }
+import ./network {
+  Network, everyone_is_entitled, holds_only_attempted, is_settled, may_change, stays_passed_over,
+}
 import ./ranking { Ranking }
 import ./relay {
   completes_attempts, is_attempt_at, is_complete, is_entitled, is_granted, is_paused, is_quiet,
