@@ -49,6 +49,23 @@ awk 'BEGIN { print "panels A B C D E"; for (i = 0; i < 20000; i++) print "change
   "$PROGRAM" > out
 expect_last "A, B, C, D and E committed timetable 20000: 06:00 21°C."
 
+# One leader sends 20,000 attempts at the same timetable.
+awk 'BEGIN {
+  print "panels A B C"; for (i = 0; i < 20000; i++) print "change A 06:00 21 until attempt"
+  print "regroup A until commit"; print "off B C"; print "status"
+}' > retries
+expect_exit 0 retries
+grep -qxF "  It remembers A's attempt at timetable 1 (try 20001)." out
+
+# A failed attempt is carried forward through 20,000 interrupted ones that D and E never hear of.
+awk 'BEGIN {
+  print "panels A B C D E\nchange A 06:00 30 until attempt\noff E\nresume\noff D\nregroup A"
+  for (i = 0; i < 20000; i++) print "regroup A until attempt\noff C\nresume\nregroup A\non C\nregroup A"
+  print "on D\nregroup A until attempt\noff B C\nresume\noff A\non E"
+}' > lineage
+expect_exit 0 lineage
+expect_last "    But A's attempt at timetable 60003 built on it, so its change may still take effect."
+
 printf 'panels A\noff B\n' > mistake
 expect_exit 1 mistake
 expect_exit 2 missing
