@@ -27,7 +27,6 @@ proof fn lineage_is_complete(ledger: Ledger, session: Session, attempt: Session)
   proposal = ledger.proposals[session.round]
   prove ledger.justifies(proposal)
   prove ledger.is_decided(proposal.verdict.committed)
-  prove ledger.is_proposed(proposal.verdict.newest())
   lineage_is_complete(ledger, proposal.verdict.newest(), attempt)
   ancestors_are_older(ledger, proposal.verdict.newest(), attempt.round)
 }
@@ -119,8 +118,6 @@ proof fn same_newest(
   require ledger.is_valid(), every report in ours { ledger.backs(report.memory) }
   claim one.newest() == other.newest()
 
-  prove one.committed == other.committed
-
   stays_unresolved(ledger, one, ours, other, theirs)
   stays_unresolved(ledger, other, theirs, one, ours)
 }
@@ -191,6 +188,5 @@ proof fn ancestors_are_older(ledger: Ledger, session: Session, round: Round) {
   if session == ledger.installed { return }
   proposal = ledger.proposals[session.round]
   prove ledger.justifies(proposal)
-  prove ledger.is_proposed(proposal.verdict.newest())
   ancestors_are_older(ledger, proposal.verdict.newest(), round)
 }

@@ -135,8 +135,10 @@ proof fn shared_panel_tells(ledger: Ledger, verdict: Verdict, reports: [Report],
 
   prove every report in reports { ledger.is_disclosed(report, session.round) }
 
-  // The shared panel still remembers the session, and no member can disprove it.
+  // The shared panel still remembers the session.
   prove is_remembered(session, reports)
+
+  // Every member that it needed has recorded it, so none can disprove it.
   prove every report in reports { not report.disproves(session) }
   prove is_listed(session.round, verdict.unresolved, verdict.failed)
 }

@@ -97,10 +97,6 @@ proof fn stays_honest(earlier: Ledger, later: Ledger, report: Report, round: Rou
 pub proof fn stays_true(earlier: Ledger, later: Ledger, from: PanelId, message: Message) {
   require later.extends(earlier), earlier.vouches_for(from, message)
   claim later.vouches_for(from, message)
-
-  if message is :report(round, memory) {
-    stays_honest(earlier, later, Report { from, memory }, round)
-  }
 }
 
 proof fn stays_justified(earlier: Ledger, later: Ledger, proposal: Proposal) {
@@ -162,6 +158,4 @@ pub proof fn step_describes_others(ledger: Ledger, step: Step, other: Panel) {
 pub proof fn step_sends_truth(ledger: Ledger, step: Step, message: Message) {
   require ledger.permits(step), step.reaction.message == message
   claim ledger.after(step).vouches_for(step.after.id, message)
-
-  step_describes_panel(ledger, step)
 }

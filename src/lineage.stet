@@ -19,8 +19,6 @@ pub fn Lineage.has(self, round: Round) -> Bool {
 
   var rest = self
   while rest.newest is some(link) {
-    invariant rest.lists(round) == @lists(round)
-
     if link.round <= round { return link.round == round }
     rest = link.earlier
   }

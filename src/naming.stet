@@ -27,8 +27,6 @@ pub spec fn share_a_name(one: Session, other: Session) -> Bool {
 proof fn was_proposed(network: Network, attempt: Session) {
   require network.has_attempt(attempt)
   claim network.ledger.is_proposed(attempt) and attempt != network.ledger.installed
-
-  prove every panel in network.panels { network.ledger.backs(panel.memory) }
 }
 
 spec fn names_apart(ledger: Ledger, panels: [Panel]) -> Bool {
