@@ -34,7 +34,7 @@ A regroup is a change that sets nothing, so every rule here about a change is ab
 12. A group goes by a new ranking once it commits a change or a regroup entered after the `prefer`.
 13. Within a script, an attempt keeps one name, and no two attempts share a name.
 14. If a group's explanation says that an attempt failed, with no warning under it, a regroup that's
-    entered in that group and committed right then is rid of it: no timetable ever builds on it.
+    entered in that group and committed right then is rid of it: no commit ever builds on it.
 15. No timetable has a temperature below 0 or above 40.
 
 ## Other rules that a user would notice

@@ -77,15 +77,16 @@ each `off`, `on`, `split`, `join`, `resume` and `prefer`.
 While anything is paused, the regroup waits for `resume`. Panels named in one `off` lose power
 together, so losing too many at once still stops changes. test/transcripts has longer examples.
 
-**To be rid of a failed attempt, regroup** in a group whose explanation says that it "failed", with no
-warning under it. There's a warning if the newest attempt that "may have succeeded" was built on the
-failed one, directly or through other attempts:
+**To be rid of a failed attempt, regroup** in a group whose own explanation says that it "failed",
+with no warning under it. If it says "may have succeeded", a regroup carries the attempt's change
+forward instead, as any change does. With `auto on`, that can happen straight after the `resume` in
+which its leader gave up.
+
+A failed attempt has a warning if the newest one that may have succeeded was built on it, directly or
+through other attempts. A regroup then carries its change forward too.
 
       A's attempt at timetable 1 failed, since B never recorded it.
         But A's attempt at timetable 2 built on it, so its change may still take effect.
-
-A regroup builds on that newest attempt, as any change does, so it commits both of their changes.
-With `auto on`, that can happen straight after the `resume` in which a leader gave up.
 
 ## Choosing which building stays on
 
@@ -194,9 +195,9 @@ src/runs.stet and src/preferring.stet state these. The first five hold after any
 
 - A refused change never takes effect, unless it's entered again and allowed. For a refused regroup,
   any instruction that could start an automatic one counts as entering it again.
-- If a group may make changes and regroups, with no pause, it's rid of each attempt that had just
-  then failed for it with no warning. Whatever follows, no panel commits that attempt or anything
-  that's built on it.
+- If a group that may make changes finds that an attempt failed, with no warning, a `regroup` that's
+  entered there next, without `until`, is rid of it. Whatever follows, no panel commits that attempt
+  or anything that's built on it.
 - Restoring all power and links lets the next change through.
 - With automatic regrouping on and nothing paused, a group that may make changes is settled.
 - `prefer` leaves every panel with just the settings and the attempts that it had, even if it starts
@@ -234,10 +235,9 @@ rule that says that a change goes through assumes that this doesn't happen.
   a comment starts, and exit codes 0, 1 and 2. A temperature's type keeps it from 0 to 40, and the
   mistake for any other is tested.
 - The words of each answer, including "may", "may not" and "refused", the reasons, counts and
-  warnings, "formerly top-ranked", and the printed ranking.
-  Random scripts are compared line by line with a plain model of the spec, in
-  src/model.tests. They have up to six panels, splits of many parts, regroups by hand and automatic
-  ones, changes of ranking, several paused changes at once, and leaders that lose and regain power
-  during a pause.
-- That an attempt's name is printed from its leader, number and try, and that the tries count from 1.
+  warnings, "formerly top-ranked", and the printed ranking. Random scripts are compared line by line
+  with a plain model of the spec, in src/model.tests. They have up to six panels, splits of many
+  parts, regroups by hand and automatic ones, changes of ranking, several paused changes at once,
+  attempts that pile up, and leaders that lose and regain power during a pause.
+- That an attempt's printed name shows its leader, number and try, and that the tries count from 1.
 - What exactly becomes of a paused change that is interrupted or overtaken, by the same comparison.
