@@ -1,41 +1,33 @@
 # Notes
 
-## Open questions about the spec
-
-- **Should a group that may not make changes qualify "failed"?** After `panels A B C D E; change A
-  06:00 30 until attempt; off E; resume; on E; split D E`, D and E say that the attempt failed, with no
-  warning, while A, B and C say that it may have succeeded. `regroup A` then commits 30°C. Only the
-  explanation of the group that regroups can be relied on, so that's how rule 14 reads the promise.
-
 ## Rules that must always hold
 
 A regroup is a change that sets nothing, so every rule here about a change is about a regroup too.
+Comments in src/ cite these rules by number.
 
 1. Two separated groups never both commit a next timetable.
 2. A committed change is never undone: every later timetable builds on it.
 3. A group may make a change only if it has a majority of the group that made the last one. An exact
    half is enough only if it includes that group's top-ranked panel, by the ranking as it was when
-   that change was entered. A later `prefer` can't alter that, or both halves could go ahead.
+   that change was entered. A later `prefer` can't alter that, or both halves could go ahead. A group
+   goes by the new ranking once it commits a change that was entered after the `prefer`.
 4. A group must also have such a share of every unresolved attempt that its members remember.
 5. A power cut never makes a panel forget its timetable, its promise or an attempt. Outages and
    repairs themselves alter nothing that a panel remembers. Only a regroup that follows them does.
 6. A group that meets rules 3 and 4 gets its change, if it stays connected and no other change
-   competes. So the buildings can go dark one by one, down to the top-ranked panel of the ranking
-   that they're going by, and heating changes are still accepted.
+   competes. With automatic regrouping on and nothing paused, such a group is also settled after
+   every instruction, as README.md defines that. So connected buildings can go dark one by one, down
+   to the top-ranked panel of the ranking that they're going by, and changes are still accepted. By
+   hand, that takes a change after each outage. With automatic regrouping it takes none, even for a
+   panel that was just preferred.
 7. A refused change never takes effect.
 8. The groups that the command explains are the ones that can hear each other, so no panel is in two.
-9. A regroup never adds, drops or alters a setting of what it builds on.
-10. With automatic regrouping on and nothing paused, a group that may make changes is *settled* after
-    every instruction: all its members hold the same committed timetable, exactly this group decided
-    it or had it installed, its tie goes to the member that now ranks highest, and none remembers an
-    attempt. So connected buildings can go dark one by one, down to the top-ranked panel, with no
-    change in between, and still accept the next one. That includes a panel that was just preferred.
-11. `prefer` never adds, drops or alters a heating setting, and nor does a regroup that it starts.
-12. A group goes by a new ranking once it commits a change or a regroup entered after the `prefer`.
-13. Within a script, an attempt keeps one name, and no two attempts share a name.
-14. If a group's explanation says that an attempt failed, with no warning under it, a regroup that's
+9. A regroup never adds, drops or alters a setting of what it builds on. `prefer` leaves every panel's
+   settings as they were, even if it starts a regroup.
+10. Within a script, an attempt keeps one name, and no two attempts share a name.
+11. If a group's explanation says that an attempt failed, with no warning under it, a regroup that's
     entered in that group and committed right then is rid of it: no commit ever builds on it.
-15. No timetable has a temperature below 0 or above 40.
+12. No timetable has a temperature below 0 or above 40.
 
 ## Other rules that a user would notice
 

@@ -82,6 +82,10 @@ with no warning under it. If it says "may have succeeded", a regroup carries the
 forward instead, as any change does. With `auto on`, that can happen straight after the `resume` in
 which its leader gave up.
 
+An explanation tells what its own group knows. One group may call an attempt failed while another
+says that it may have succeeded. Only the explanation of the group that regroups tells what that
+regroup is rid of.
+
 A failed attempt has a warning if the newest one that may have succeeded was built on it, directly or
 through other attempts. A regroup then carries its change forward too.
 

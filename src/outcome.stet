@@ -1,4 +1,4 @@
-// What comes of a change that's entered at a panel. This is rule 6 of NOTES.md.
+// What comes of a change that's entered at a panel. Rule 6 of NOTES.md begins with this.
 part of relay
 
 // The panel has power, and the group that it can reach meets rules 3 and 4.

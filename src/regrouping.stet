@@ -54,7 +54,7 @@ pub spec fn needs_regroup(network: Network, panel: PanelId) -> Bool {
     and not is_settled(network.group_of(panel), network.memories(), network.ranking)
 }
 
-// Rule 10 of NOTES.md.
+// What rule 6 of NOTES.md says of automatic regrouping.
 pub spec fn Simulation.keeps_up(self) -> Bool {
   not @is_automatic or not @network.in_flight.is_empty() or is_up_to_date(@network)
 }
