@@ -28,19 +28,32 @@ fn expect_transcript(name: Str) {
   expect_story(instructions, story)
 }
 
-// For a script with a mistake on its first line.
-fn expect_mistake(script: Str, message: Str) {
-  expect run_command("", input: script)
-    == CommandResult { exit_code: 1, stderr: "majority: line 1: {message}\n" }
+// A script in these tests has "; " between its lines.
+fn run_script(script: Str) -> CommandResult { run_command("", input: script.replace("; ", "\n")) }
+
+// All that a script prints, if it has no mistake.
+fn output_of(script: Str) -> Text {
+  result = run_script(script)
+  expect result.exit_code == 0 and result.stderr == ""
+  result.stdout
 }
 
-// What the last instruction prints, for a script whose lines are divided by semicolons.
+// What the last instruction prints.
 fn last_answer(script: Str) -> List<Text> {
-  result = run_command("", input: script.replace(";", "\n"))
-  expect result.exit_code == 0 and result.stderr == ""
-  lines = result.stdout.trim_end().lines()
+  output = output_of(script)
+  lines = output.trim_end().lines()
   echo = lines.find_last_where(line => line.starts_with("> ")) else panic("each line is echoed")
   lines[echo + 1..].map(line => copy line)
+}
+
+// The script has to stop at that line, having printed just what the lines before it print.
+fn expect_mistake(script: Str, line: Size, message: Str) {
+  before = script.split_text("; ").list()[..line - 1]
+  expect run_script(script) == CommandResult {
+    exit_code: 1,
+    stdout: if before.is_empty() { "" } else { output_of(before.join("; ")) },
+    stderr: "majority: line {line}: {message}\n",
+  }
 }
 
 test "the shutdown example" with scenarios { expect_story(shutdown, shutdown_story) }
@@ -166,10 +179,13 @@ test "a panel that missed a commit catches up, just once" with scenarios {
 
 test "auto is either on or off" with scenarios {
   with_tool(() => {
-    result = run_command("", input: "panels A B\nauto on\nauto maybe\nstatus\n")
-    expect result.exit_code == 1
-    expect result.stdout.ends_with("\n\n> auto on\nAutomatic regrouping is on.\n\n")
-    expect result.stderr == "majority: line 3: expected `auto on|off`\n"
+    expect output_of("panels A B; auto on")
+      .ends_with("\n\n> auto on\nAutomatic regrouping is on.\n\n")
+    expect_mistake(
+      "panels A B; auto on; auto maybe; status",
+      line: 3,
+      message: "expected `auto on|off`",
+    )
   })
 }
 
@@ -226,22 +242,25 @@ test "the regroup for a new ranking waits for a paused change" with scenarios {
   })
 }
 
-test "prefer takes just one panel, which has to be known" with scenarios {
+test "with automatic regrouping off, prefer only prints the ranking and a reminder" with scenarios {
   opening = "> panels A B\nA and B may make changes.\n"
     + "  Timetable 0 was installed on A and B.\n    This group has 2 of 2, a majority.\n\n"
   with_tool(() => {
-    expect run_command("", input: "panels A B\nprefer B\nprefer Z\nstatus\n") == CommandResult {
-      exit_code: 1,
-      stdout: "{opening}> prefer B\nThe ranking is B and A.\n"
-        + "A new ranking counts only once a change or a regroup is committed.\n\n",
-      stderr: "majority: line 3: there's no panel called `Z`\n",
-    }
+    expect output_of("panels A B") == opening
+    expect output_of("panels A B; prefer B")
+      == "{opening}> prefer B\nThe ranking is B and A.\n"
+        + "A new ranking counts only once a change or a regroup is committed.\n\n"
+  })
+}
 
-    expect run_command("", input: "panels A B\nprefer A B\nstatus\n") == CommandResult {
-      exit_code: 1,
-      stdout: opening,
-      stderr: "majority: line 2: expected `prefer PANEL`\n",
-    }
+test "prefer takes just one panel, which has to be known" with scenarios {
+  with_tool(() => {
+    expect_mistake(
+      "panels A B; prefer B; prefer Z; status",
+      line: 3,
+      message: "there's no panel called `Z`",
+    )
+    expect_mistake("panels A B; prefer A B; status", line: 2, message: "expected `prefer PANEL`")
   })
 }
 
@@ -312,68 +331,78 @@ test "a dark panel takes no change, and a blackout loses nothing" with scenarios
 
 test "a mistake stops the script, after what came before it" with scenarios {
   with_tool(() => {
-    result = run_command("-", input: "panels A\n\n# note\noff B\nstatus\n")
-    expect result.exit_code == 1 and result.stdout.count("> ") == 1
-    expect result.stderr == "majority: line 4: there's no panel called `B`\n"
+    expect_mistake(
+      "panels A; ; # note; off B; status",
+      line: 4,
+      message: "there's no panel called `B`",
+    )
+    expect output_of("panels A; ; # note").count("> ") == 1
+  })
+}
+
+test "a dash stands for standard input" with scenarios {
+  script = "panels A; ; # note; off B; status"
+  with_tool(() => {
+    expect run_command("-", input: script.replace("; ", "\n")) == run_script(script)
   })
 }
 
 test "0 and 40 are committed, and a temperature beyond them is a mistake" with scenarios {
   degrees = each("40.1", "-0.1", "210", "-300", "1e3", "1e99")
-  script = "panels A B\nchange A 06:00 40\nchange A 22:00 0\nchange A 12:00 {degrees}\nstatus\n"
+  script = "panels A B; change A 06:00 40; change A 22:00 0"
   with_tool(() => {
-    expect run_command("", input: script) == CommandResult {
-      exit_code: 1,
-      stdout: transcript("coldest_and_hottest"),
-      stderr: "majority: line 4: `{degrees}` isn't a temperature such as 21 or 18.5, from 0 to 40\n",
-    }
+    expect output_of(script) == transcript("coldest_and_hottest")
+    expect_mistake(
+      "{script}; change A 12:00 {degrees}; status",
+      line: 4,
+      message: "`{degrees}` isn't a temperature such as 21 or 18.5, from 0 to 40",
+    )
   })
 }
 
 test "a name with a # is a mistake, and doesn't take the later panels with it" with scenarios {
   with_tool(() => {
-    expect run_command("", input: "panels Alder Birch Annex#1 Annex#2 Cedar\n") == CommandResult {
-      exit_code: 1,
-      stderr: "majority: line 1: `Annex#1` can't be a name, since it has a comma, a bar, a # or a control character\n",
-    }
+    expect_mistake(
+      "panels Alder Birch Annex#1 Annex#2 Cedar",
+      line: 1,
+      message: "`Annex#1` can't be a name, since it has a comma, a bar, a # or a control character",
+    )
 
-    result = run_command("", input: "panels Annex Annex2\noff Annex#2\n")
-    expect result.exit_code == 1
-    expect result.stderr == "majority: line 2: there's no panel called `Annex#2`\n"
+    expect_mistake(
+      "panels Annex Annex2; off Annex#2",
+      line: 2,
+      message: "there's no panel called `Annex#2`",
+    )
   })
 }
 
 test "numbered buildings don't vanish into a comment" with scenarios {
   with_tool(() => {
     expect_mistake(
-      "panels Block #1 Block #2\nstatus\n",
-      "`#1` can't be a name, and a comment here can't begin with # and a digit",
+      "panels Block #1 Block #2; status",
+      line: 1,
+      message: "`#1` can't be a name, and a comment here can't begin with # and a digit",
     )
   })
 }
 
 test "a # and a digit may begin a line, or be inside a comment" with scenarios {
-  script = "#1 of the scripts\npanels A B # 2 buildings, #1 and #2\nstatus #now\n"
-    + "change A 06:00 -0.1\nstatus\n"
-  with_tool(() => {
-    expect run_command("", input: script) == CommandResult {
-      exit_code: 1,
-      stdout: transcript("comments"),
-      stderr: "majority: line 4: `-0.1` isn't a temperature such as 21 or 18.5, from 0 to 40\n",
-    }
-  })
+  script = "#1 of the scripts; panels A B # 2 buildings, #1 and #2; status #now"
+  with_tool(() => { expect output_of(script) == transcript("comments") })
 }
 
 test "a character that can't be seen neither merges two panels nor adds one" with scenarios {
   with_tool(() => {
     expect_mistake(
-      "panels A\u{a0}B C\noff C\n",
-      "`A\u{a0}B` can't be a name, since it has the blank character U+00A0",
+      "panels A\u{a0}B C; off C",
+      line: 1,
+      message: "`A\u{a0}B` can't be a name, since it has the blank character U+00A0",
     )
 
     expect_mistake(
-      "panels A B \u{200b} C\nsplit A\n",
-      "`\u{200b}` can't be a name, since it has the blank character U+200B",
+      "panels A B \u{200b} C; split A",
+      line: 1,
+      message: "`\u{200b}` can't be a name, since it has the blank character U+200B",
     )
   })
 }
@@ -381,21 +410,30 @@ test "a character that can't be seen neither merges two panels nor adds one" wit
 test "lines that end in a carriage return alone aren't read as one line" with scenarios {
   with_tool(() => {
     message = "the line has a carriage return inside it, and only a line feed ends a line"
-    expect_mistake("panels A B\rstatus\r", message)
-    expect_mistake("panels A B  # two\roff A\r", message)
-    expect last_answer("panels A B\r\noff A\r\r\noff B\r") == ["No panel has power."]
+    expect_mistake("panels A B\rstatus\r", line: 1, message: message)
+    expect_mistake("panels A B  # two\roff A\r", line: 1, message: message)
+    expect last_answer("panels A B\r; off A\r\r; off B\r") == ["No panel has power."]
   })
 }
 
-test "an empty script, a missing one, and help" with scenarios {
+test "a script has to name its panels" with scenarios {
   with_tool(() => {
-    expect run_command("", input: "# nothing\n") == CommandResult {
+    expect run_script("# nothing") == CommandResult {
       exit_code: 1,
       stderr: "majority: nothing to play: a script begins with `panels NAME...`\n",
     }
+  })
+}
 
+test "a missing file has an exit code of its own" with scenarios {
+  with_tool(() => {
     expect run_command("x")
       == CommandResult { exit_code: 2, stderr: "majority: \"x\": no such file or folder\n" }
+  })
+}
+
+test "the help lists the instructions" with scenarios {
+  with_tool(() => {
     help = run_command("--help").stdout
     expect help.contains("change PANEL HH:MM DEGREES") and help.contains("regroup PANEL")
     expect help.contains("auto on, auto off") and help.contains("prefer PANEL")
