@@ -65,6 +65,12 @@ test "the example of an interrupted change" with scenarios {
   expect_story(interrupted, interrupted_story)
 }
 
+test "a file may have CR LF, no last line ending, and names that only look alike" with scenarios {
+  script = "panels Caf\u{e9} Cafe\u{301} Elm\r; \r; # For the night.\r; off Cafe\u{301}\r"
+    + "; change Elm 23:59 16.5\r; status"
+  expect_story(script.replace("; ", "\n"), transcript("look_alike_names"))
+}
+
 test "a dash stands for standard input" with scenarios {
   script = "panels A; ; # note; off B; status"
   with_tool(() => {
@@ -73,9 +79,10 @@ test "a dash stands for standard input" with scenarios {
 }
 
 test "a missing file has an exit code of its own" with scenarios {
+  name = each("x", "missing.txt")
   with_tool(() => {
-    expect run_command("x")
-      == CommandResult { exit_code: 2, stderr: "majority: \"x\": no such file or folder\n" }
+    expect run_command(name)
+      == CommandResult { exit_code: 2, stderr: "majority: \"{name}\": no such file or folder\n" }
   })
 }
 

@@ -88,3 +88,7 @@ test "an attempt that only repeats a failed one's change didn't build on it" wit
     ]
   })
 }
+
+test "one group may call an attempt failed while another carries it forward" with scenarios {
+  expect_transcript("groups_disagree")
+}

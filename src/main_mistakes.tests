@@ -45,6 +45,12 @@ test "prefer takes just one panel, which has to be known" with scenarios {
   })
 }
 
+test "a split can't name a panel twice" with scenarios {
+  with_tool(() => {
+    expect_mistake("panels A B C; split A B | B; status", line: 2, message: "`B` is named twice")
+  })
+}
+
 test "0 and 40 are committed, and a temperature beyond them is a mistake" with scenarios {
   degrees = each("40.1", "-0.1", "210", "-300", "1e3", "1e99")
   script = "panels A B; change A 06:00 40; change A 22:00 0"

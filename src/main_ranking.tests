@@ -1,6 +1,6 @@
 // What `prefer` prints, and when a new ranking starts to count.
 import server/scenarios
-import ./main { expect_transcript, last_answer, output_of, with_tool }
+import ./main { expect_transcript, last_answer, output_of, transcript, with_tool }
 
 test "with automatic regrouping off, prefer only prints the ranking and a reminder" with scenarios {
   opening = "> panels A B\nA and B may make changes.\n"
@@ -64,4 +64,10 @@ test "the regroup for a new ranking waits for a paused change" with scenarios {
 test "the preferred panel leads the regroups, and is the last that may make changes"
     with scenarios {
   expect_transcript("preferred_stays_on")
+}
+
+test "through splits and outages, a ranking that was never committed breaks no tie" with scenarios {
+  script = "panels A B C D; prefer D; split A|B C; off D; split A B; on D"
+    + "; change D 06:00 18; change B 06:00 21"
+  with_tool(() => { expect output_of(script) == transcript("three_parts") })
 }

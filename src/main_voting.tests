@@ -1,6 +1,6 @@
 // Which groups may make changes, and what becomes of a change that is paused or interrupted.
 import server/scenarios
-import ./main { last_answer, with_tool }
+import ./main { expect_transcript, last_answer, with_tool }
 
 test "of two exact halves, only the one with the top-ranked panel may go on" with scenarios {
   with_tool(() => {
@@ -65,4 +65,17 @@ test "an attempt binds even the leader that gave up on it" with scenarios {
     expect last_answer(script).has("A gave up on timetable 1, with no word from C.")
     expect last_answer("{script}; off B; join")[0] == "A, D and E may not make changes."
   })
+}
+
+test "an attempt that a member declined has failed, and the next change leaves it out"
+    with scenarios {
+  expect_transcript("declined_attempt")
+}
+
+test "a change that overtakes a paused commit builds on it" with scenarios {
+  expect_transcript("overtaken_commit")
+}
+
+test "an attempt is unresolved if all record it after its leader has lost power" with scenarios {
+  expect_transcript("leader_restarts")
 }
