@@ -195,7 +195,7 @@ regroup that may follow it.
 
 ### For a whole script
 
-src/runs.stet and src/preferring.stet state these. The first five hold after any script.
+src/runs.stet and src/going_dark.stet state these. The first five hold after any script.
 
 - A refused change never takes effect, unless it's entered again and allowed. For a refused regroup,
   any instruction that could start an automatic one counts as entering it again.

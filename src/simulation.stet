@@ -1,5 +1,5 @@
 // Carries out a script's instructions on a network, and says what came of each.
-part effects, preferring, regrouping, runs
+part effects, going_dark, going_dark_lemmas, regrouping, runs, runs_lemmas
 
 import ./explain { attempt_name, change_noun, names, timetable_text, verdict_lines }
 import ./group { Group, PanelId, same_members, survives_one_loss }

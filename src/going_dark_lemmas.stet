@@ -1,0 +1,144 @@
+// Why the promises in going_dark.stet hold. A network that's in step can lose any one panel but the
+// top-ranked one, and the change or the regroup that follows brings it in step again.
+part of simulation
+
+// Shuts off these panels one by one, but never the top-ranked one, and then enters a change there.
+// It and every other panel that still has power commit the change.
+fn Simulation.outlasts_the_others(
+  edit self,
+  top: PanelId,
+  outages: [PanelId],
+  change: Change,
+) -> ProofOnly<Bool> {
+  proved require @is_automatic and @network.in_flight.is_empty() and is_in_step(@network, top)
+  claim result
+
+  for panel in outages {
+    invariant @is_automatic and @network.in_flight.is_empty() and is_in_step(@network, top)
+
+    if panel == top { continue }
+    spec before = @network
+    outage = Instruction.off(Group.of([panel]))
+    _ = @run(outage)
+    proof outage_keeps_it_in_step(before, @network, top, outage, panel)
+  }
+
+  spec dark = @network
+  proof in_step_is_entitled(dark, top)
+  _ = @run(:change(top, change, none))
+  proof change_brings_it_in_step(dark, @network, top, change)
+  proof_only(all_have_committed(@network, dark, change) and @network.wiring.is_on(top))
+}
+
+// The panels with power are all linked, include the top-ranked one, and made the last change under
+// a ranking that had it at the top.
+spec fn is_in_step(network: Network, top: PanelId) -> Bool {
+  some(panel) = network.panels.get(top) else return false
+  last = panel.memory.committed
+  network.wiring.is_on(top)
+    and leads_all(network, top)
+    and last.top_ranked == top
+    and is_complete(last, network.memories())
+    and every id: PanelId { last.group.has(id) == network.wiring.is_on(id) }
+}
+
+// The panel ranks first, and no split lies between it and any other.
+spec fn leads_all(network: Network, top: PanelId) -> Bool {
+  network.ranking.order.first() == top
+    and every id in 0..network.panels.size { network.wiring.links(top, id) }
+}
+
+proof fn repair_brings_it_in_step(was: Network, now: Network, top: PanelId) {
+  require was.ranking.order.first() == top, every id in 0..was.panels.size { was.wiring.is_on(id) }
+  require was.in_flight.is_empty(), plays_out(:join, true, was, now)
+  claim is_in_step(now, top) and now.in_flight.is_empty()
+
+  prove every between: Network {
+    if carries_out(:join, was, between) and catches_up(between, now) { is_in_step(now, top) }
+  } by {
+    same_members(between.group_of(top), between.everyone)
+    everyone_is_entitled(between)
+    catching_up_brings_it_in_step(between, now, top)
+  }
+}
+
+proof fn preferring_brings_it_in_step(was: Network, now: Network, top: PanelId) {
+  require top < was.panels.size, every id in 0..was.panels.size { was.wiring.reaches(top, id) }
+  require was.in_flight.is_empty(), plays_out(:prefer(top), true, was, now)
+  claim is_in_step(now, top) and now.in_flight.is_empty()
+
+  prove every between: Network {
+    if carries_out(:prefer(top), was, between) and catches_up(between, now) { is_in_step(now, top) }
+  } by {
+    same_members(between.group_of(top), between.everyone)
+    everyone_is_entitled(between)
+    catching_up_brings_it_in_step(between, now, top)
+  }
+}
+
+proof fn outage_keeps_it_in_step(
+  was: Network,
+  now: Network,
+  top: PanelId,
+  outage: Instruction,
+  panel: PanelId,
+) {
+  require is_in_step(was, top), panel != top
+  require outage is :off(dark) and every id in dark.members { id == panel }
+  require was.in_flight.is_empty(), plays_out(outage, true, was, now)
+  claim is_in_step(now, top) and now.in_flight.is_empty()
+
+  prove every between: Network {
+    if carries_out(outage, was, between) and catches_up(between, now) { is_in_step(now, top) }
+  } by {
+    one_outage_leaves_it_entitled(was, between, top, outage, panel)
+    catching_up_brings_it_in_step(between, now, top)
+  }
+}
+
+proof fn catching_up_brings_it_in_step(was: Network, now: Network, top: PanelId) {
+  require is_entitled(was, top), leads_all(was, top)
+  require was.in_flight.is_empty(), catches_up(was, now)
+  claim is_in_step(now, top)
+
+  if not is_up_to_date(was) { change_brings_it_in_step(was, now, top, :regroup) }
+}
+
+proof fn change_brings_it_in_step(was: Network, now: Network, top: PanelId, change: Change) {
+  require was.wiring.is_on(top), leads_all(was, top)
+  require is_granted(now, was, top, change, none),
+    now.wiring == was.wiring,
+    now.ranking == was.ranking
+  claim is_in_step(now, top) and all_have_committed(now, was, change)
+}
+
+proof fn one_outage_leaves_it_entitled(
+  was: Network,
+  now: Network,
+  top: PanelId,
+  outage: Instruction,
+  panel: PanelId,
+) {
+  require is_in_step(was, top), panel != top
+  require outage is :off(dark) and every id in dark.members { id == panel }
+  require keeps_disks(now, was), rewires(outage, was.wiring, now.wiring)
+  claim is_entitled(now, top)
+
+  last = was.panels[top].memory.committed
+  survives_one_loss(last.group, top, now.group_of(top), panel)
+  prove every id in now.group_of(top).members {
+    now.memories()[id].committed == last and now.memories()[id].has_nothing_after(last.round)
+  }
+}
+
+proof fn in_step_is_entitled(network: Network, top: PanelId) {
+  require is_in_step(network, top)
+  claim is_entitled(network, top)
+
+  last = network.panels[top].memory.committed
+  survives_one_loss(last.group, top, network.group_of(top), if top == 0 { 1 } else { 0 })
+  prove every id in network.group_of(top).members {
+    network.memories()[id].committed == last
+      and network.memories()[id].has_nothing_after(last.round)
+  }
+}
