@@ -9,6 +9,11 @@ pub spec fn Network.group_of(self, panel: PanelId) -> Group {
   @everyone.only(other => @wiring.reaches(panel, other))
 }
 
+// The panel has power, and the group that it can reach meets rules 3 and 4.
+pub spec fn is_entitled(network: Network, leader: PanelId) -> Bool {
+  network.wiring.is_on(leader) and may_change(network.group_of(leader), network.memories())
+}
+
 // Rules 3 and 4 of NOTES.md. `memories` has every panel's.
 pub spec fn may_change(group: Group, memories: [Memory]) -> Bool {
   opaque
@@ -28,18 +33,6 @@ pub spec fn may_change(group: Group, memories: [Memory]) -> Bool {
 pub spec fn resolves(id: PanelId, memory: Memory, attempt: Session) -> Bool {
   memory.committed.round >= attempt.round
     or (attempt.group.has(id) and every kept in memory.attempts { kept.round != attempt.round })
-}
-
-// Its members all hold the same timetable, which just they decided, and remember no attempt. A
-// tie between its halves would go by this ranking.
-pub spec fn is_settled(group: Group, memories: [Memory], ranking: Ranking) -> Bool {
-  every id in group.members {
-    memories.get(id) is some(memory)
-      and memory.committed.group == group
-      and ranking.top_of(group) == memory.committed.top_ranked
-      and memory.attempts.is_empty()
-      and every other in group.members { memories.get(other)?.committed == memory.committed }
-  }
 }
 
 // Just the group has reported, in any order, and each member told what it remembers now.

@@ -30,24 +30,6 @@ fn Simulation.outlasts_the_others(
   proof_only(all_have_committed(@network, dark, change) and @network.wiring.is_on(top))
 }
 
-// The panels with power are all linked, include the top-ranked one, and made the last change under
-// a ranking that had it at the top.
-spec fn is_in_step(network: Network, top: PanelId) -> Bool {
-  some(panel) = network.panels.get(top) else return false
-  last = panel.memory.committed
-  network.wiring.is_on(top)
-    and leads_all(network, top)
-    and last.top_ranked == top
-    and is_complete(last, network.memories())
-    and every id: PanelId { last.group.has(id) == network.wiring.is_on(id) }
-}
-
-// The panel ranks first, and no split lies between it and any other.
-spec fn leads_all(network: Network, top: PanelId) -> Bool {
-  network.ranking.order.first() == top
-    and every id in 0..network.panels.size { network.wiring.links(top, id) }
-}
-
 proof fn repair_brings_it_in_step(was: Network, now: Network, top: PanelId) {
   require was.ranking.order.first() == top, every id in 0..was.panels.size { was.wiring.is_on(id) }
   require was.in_flight.is_empty(), plays_out(:join, true, was, now)
@@ -97,7 +79,7 @@ proof fn outage_keeps_it_in_step(
 }
 
 proof fn catching_up_brings_it_in_step(was: Network, now: Network, top: PanelId) {
-  require is_entitled(was, top), leads_all(was, top)
+  require is_entitled(was, top), ranks_first_with_no_split(was, top)
   require was.in_flight.is_empty(), catches_up(was, now)
   claim is_in_step(now, top)
 
@@ -105,11 +87,20 @@ proof fn catching_up_brings_it_in_step(was: Network, now: Network, top: PanelId)
 }
 
 proof fn change_brings_it_in_step(was: Network, now: Network, top: PanelId, change: Change) {
-  require was.wiring.is_on(top), leads_all(was, top)
+  require was.wiring.is_on(top), ranks_first_with_no_split(was, top)
   require is_granted(now, was, top, change, none),
     now.wiring == was.wiring,
     now.ranking == was.ranking
   claim is_in_step(now, top) and all_have_committed(now, was, change)
+
+  same_members(now.group_of(top), was.group_of(top))
+  prove every attempt: Session {
+    if is_attempt_at(attempt, was, top, change) and is_complete(attempt, now.memories()) {
+      is_in_step(now, top) and all_have_committed(now, was, change)
+    }
+  } by {
+    complete_is_settled(now, attempt)
+  }
 }
 
 proof fn one_outage_leaves_it_entitled(

@@ -11,6 +11,7 @@ import ./ledger {
 import ./memory { Memory, Round, Session, installation }
 import ./panel { Event, Message, Panel, Reaction }
 import ./ranking { Ranking }
+import ./settling { is_settled }
 import ./timetable { Change, settings_were_entered }
 import ./verdict { FailedAttempt, Report, Verdict, is_listed, is_remembered }
 import ./wiring { Wiring, are_apart }

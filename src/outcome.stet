@@ -1,11 +1,6 @@
 // What comes of a change that's entered at a panel. Rule 6 of NOTES.md begins with this.
 part of relay
 
-// The panel has power, and the group that it can reach meets rules 3 and 4.
-pub spec fn is_entitled(network: Network, leader: PanelId) -> Bool {
-  network.wiring.is_on(leader) and may_change(network.group_of(leader), network.memories())
-}
-
 // The whole group has committed the change, or if it was to be paused, it's ready to be resumed.
 pub spec fn is_granted(
   now: Network,
@@ -41,16 +36,6 @@ pub spec fn is_attempt_at(
     and (not is_unanimous(attempt.group, start.memories(), leader)
       or attempt.timetable.history
         == start.panels[leader].memory.committed.timetable.history + [change])
-}
-
-// Every member has committed just what the leader has, and remembers no attempt.
-pub spec fn is_unanimous(group: Group, memories: [Memory], leader: PanelId) -> Bool {
-  some(own) = memories.get(leader) else return false
-  every id in group.members {
-    memories.get(id) is some(memory)
-      and memory.committed == own.committed
-      and memory.attempts.is_empty()
-  }
 }
 
 // No panel has recorded anything, and no new message is in flight.

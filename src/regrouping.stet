@@ -44,21 +44,6 @@ pub spec fn has_regrouped(was: Network, now: Network, leader: PanelId) -> Bool {
     and now.in_flight.is_empty()
 }
 
-// Every group that may make changes is settled.
-pub spec fn is_up_to_date(network: Network) -> Bool {
-  every panel: PanelId { not needs_regroup(network, panel) }
-}
-
-pub spec fn needs_regroup(network: Network, panel: PanelId) -> Bool {
-  is_entitled(network, panel)
-    and not is_settled(network.group_of(panel), network.memories(), network.ranking)
-}
-
-// What rule 6 of NOTES.md says of automatic regrouping.
-pub spec fn Simulation.keeps_up(self) -> Bool {
-  not @is_automatic or not @network.in_flight.is_empty() or is_up_to_date(@network)
-}
-
 // A change that has ended leaves its group settled, and every other group as it was.
 proof fn change_settles_its_group(
   was: Network,

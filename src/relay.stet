@@ -6,11 +6,12 @@ import ./conduct { Step }
 import ./group { Group, PanelId }
 import ./memory { Memory, Round, Session }
 import ./network {
-  Envelope, Network, are_reports_of, attempt_clears_failures, attempt_is_newer, may_change,
+  Envelope, Network, are_reports_of, attempt_clears_failures, attempt_is_newer, is_entitled,
   verdict_is_fair, was_promised,
 }
 import ./panel { Gathering, Message, Panel, Reaction, Task }
 import ./script { Stage }
+import ./settling { is_unanimous }
 import ./story { Story }
 import ./timetable { Change }
 import ./verdict { Report, Verdict }

@@ -109,12 +109,12 @@ pub fn automatic_regrouping_keeps_up(roster: Roster, script: [Instruction]) -> P
   var simulation = Simulation.new(roster)
   for instruction in script {
     // It starts off, and each instruction either restores this or leaves it true.
-    invariant simulation.keeps_up()
+    invariant keeps_up(simulation.network, simulation.is_automatic)
 
     _ = simulation.run(instruction)
   }
 
-  proof_only(simulation.keeps_up())
+  proof_only(keeps_up(simulation.network, simulation.is_automatic))
 }
 
 // Every panel has the settings and the attempts that it had, even if a regroup has followed.
@@ -129,7 +129,7 @@ pub fn preferring_alters_no_setting(
   var simulation = Simulation.new(roster)
   for instruction in script {
     // So any group that `prefer` goes on to regroup was settled until then.
-    invariant simulation.keeps_up()
+    invariant keeps_up(simulation.network, simulation.is_automatic)
 
     _ = simulation.run(instruction)
   }

@@ -35,7 +35,7 @@ proof fn whole_group_commits(was: Network, now: Network, leader: PanelId, change
 // that was settled until then, and so remembers none.
 proof fn reranking_keeps_settings(was: Network, now: Network, panel: PanelId, is_automatic: Bool) {
   require plays_out(:prefer(panel), is_automatic, was, now)
-  require not is_automatic or not was.in_flight.is_empty() or is_up_to_date(was)
+  require keeps_up(was, is_automatic)
   claim keeps_settings(now, was)
 
   prove every between: Network {

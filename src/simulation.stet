@@ -5,14 +5,18 @@ import ./explain { attempt_name, change_noun, names, timetable_text, verdict_lin
 import ./group { Group, PanelId, same_members, survives_one_loss }
 import ./memory { Memory, Session }
 import ./network {
-  Network, everyone_is_entitled, holds_only_attempted, is_settled, may_change, stays_passed_over,
+  Network, everyone_is_entitled, holds_only_attempted, is_entitled, may_change, stays_passed_over,
 }
 import ./ranking { Ranking }
 import ./relay {
-  completes_attempts, is_attempt_at, is_complete, is_entitled, is_granted, is_paused, is_quiet,
-  is_refused, is_unanimous, nothing_left_to_deliver, spares_others, stays_under_way, waiting,
+  completes_attempts, is_attempt_at, is_complete, is_granted, is_paused, is_quiet, is_refused,
+  nothing_left_to_deliver, spares_others, stays_under_way, waiting,
 }
 import ./script { Instruction, Roster, Stage }
+import ./settling {
+  is_in_step, is_settled, is_unanimous, is_up_to_date, keeps_up, needs_regroup,
+  ranks_first_with_no_split,
+}
 import ./timetable { Change }
 import ./verdict { Verdict }
 import ./wiring { Wiring, are_apart }
@@ -30,7 +34,7 @@ pub fn Simulation.run(edit self, instruction: Instruction) -> List<Text> {
   claim @network.follows(old @network)
   claim @is_automatic == if instruction is :auto(is_on) { is_on } else { old @is_automatic }
   claim plays_out(instruction, @is_automatic, old @network, @network)
-  claim if (old self).keeps_up() { @keeps_up() }
+  claim if keeps_up(old @network, old @is_automatic) { keeps_up(@network, @is_automatic) }
 
   lines = @carry_out(instruction)
   if @is_automatic and prompts_regroup(instruction) { lines + @catch_up() } else { lines }
@@ -50,7 +54,10 @@ fn Simulation.carry_out(edit self, instruction: Instruction) -> List<Text> {
   claim @network.follows(old @network)
   claim @is_automatic == if instruction is :auto(is_on) { is_on } else { old @is_automatic }
   claim carries_out(instruction, old @network, @network)
-  claim if (old self).keeps_up() and not may_regroup(instruction, @is_automatic) { @keeps_up() }
+  claim if keeps_up(old @network, old @is_automatic)
+      and not may_regroup(instruction, @is_automatic) {
+    keeps_up(@network, @is_automatic)
+  }
 
   match instruction {
     :change(leader, change, until) => return @change(leader, change, until)
