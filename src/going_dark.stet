@@ -55,12 +55,15 @@ pub fn regroups_go_on_as_panels_go_dark(
   }
 
   top = simulation.network.ranking.order[0]
+
+  // Without this, the proof takes a long search.
+  prove simulation.network.ranking.order.has(top) and top < simulation.network.panels.size
   _ = simulation.run(:resume)
   _ = simulation.run(:auto(true))
   _ = simulation.run(:on(simulation.network.everyone))
   spec powered = simulation.network
   _ = simulation.run(:join)
-  proof repair_brings_it_in_step(powered, simulation.network, top)
+  proof whole_network_falls_in_step(powered, simulation.network, top, :join)
   outlasts = simulation.outlasts_the_others(top, outages, change)
   proof_only(outlasts and (top == 0 or script.any(each => each is :prefer(_))))
 }
@@ -93,6 +96,6 @@ pub fn a_preferred_panel_outlasts_the_others(
 
   spec before = simulation.network
   _ = simulation.run(:prefer(preferred))
-  proof preferring_brings_it_in_step(before, simulation.network, preferred)
+  proof whole_network_falls_in_step(before, simulation.network, preferred, :prefer(preferred))
   simulation.outlasts_the_others(preferred, outages, change)
 }

@@ -30,27 +30,21 @@ fn Simulation.outlasts_the_others(
   proof_only(all_have_committed(@network, dark, change) and @network.wiring.is_on(top))
 }
 
-proof fn repair_brings_it_in_step(was: Network, now: Network, top: PanelId) {
-  require was.ranking.order.first() == top, every id in 0..was.panels.size { was.wiring.is_on(id) }
-  require was.in_flight.is_empty(), plays_out(:join, true, was, now)
+// With automatic regrouping on, the instruction has left every panel on and connected. All of them
+// together may always make a change, so they regroup if they need to.
+proof fn whole_network_falls_in_step(
+  was: Network,
+  now: Network,
+  top: PanelId,
+  instruction: Instruction,
+) {
+  require was.in_flight.is_empty(), instruction is :join | :prefer(_)
+  require plays_out(instruction, true, was, now), now.ranking.order.first() == top
+  require every id in 0..now.panels.size { now.wiring.reaches(top, id) }
   claim is_in_step(now, top) and now.in_flight.is_empty()
 
   prove every between: Network {
-    if carries_out(:join, was, between) and catches_up(between, now) { is_in_step(now, top) }
-  } by {
-    same_members(between.group_of(top), between.everyone)
-    everyone_is_entitled(between)
-    catching_up_brings_it_in_step(between, now, top)
-  }
-}
-
-proof fn preferring_brings_it_in_step(was: Network, now: Network, top: PanelId) {
-  require top < was.panels.size, every id in 0..was.panels.size { was.wiring.reaches(top, id) }
-  require was.in_flight.is_empty(), plays_out(:prefer(top), true, was, now)
-  claim is_in_step(now, top) and now.in_flight.is_empty()
-
-  prove every between: Network {
-    if carries_out(:prefer(top), was, between) and catches_up(between, now) { is_in_step(now, top) }
+    if carries_out(instruction, was, between) and catches_up(between, now) { is_in_step(now, top) }
   } by {
     same_members(between.group_of(top), between.everyone)
     everyone_is_entitled(between)
@@ -127,7 +121,7 @@ proof fn in_step_is_entitled(network: Network, top: PanelId) {
   claim is_entitled(network, top)
 
   last = network.panels[top].memory.committed
-  survives_one_loss(last.group, top, network.group_of(top), if top == 0 { 1 } else { 0 })
+  satisfies_itself(last.group, top)
   prove every id in network.group_of(top).members {
     network.memories()[id].committed == last
       and network.memories()[id].has_nothing_after(last.round)
