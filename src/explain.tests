@@ -1,4 +1,4 @@
-import ./samples { memory_with, morning, session }
+import ./samples { memory_with, morning, session, session_after }
 import ./timetable { Setting }
 import ./verdict { Report }
 
@@ -17,15 +17,23 @@ fn explained(members: [PanelId], attempts: [Session]) -> List<Text> {
 }
 
 test "a refusal shows which attempt the group doesn't satisfy" {
-  expect explained([2, 3, 4], [session(1, [0, 1, 2]), session(2, [1, 2]), session(3, [2, 3])]) == [
+  // B heard that the first attempt was committed, and led two more. C only recorded the three.
+  first = session(1, [0, 1, 2])
+  var known_to_b = memory_with([])
+  known_to_b.commit(first)
+  second = session_after(known_to_b, [1, 2])
+  known_to_b.record(second)
+  third = session_after(known_to_b, [1, 2, 3])
+
+  expect explained([2, 3, 4], [first, second, third]) == [
     "C, D and E may not make changes.",
     "  Timetable 0 was installed on A, B, C, D and E.",
     "    This group has 3 of 5, a majority.",
     "  A's attempt at timetable 1, among A, B and C, may have succeeded.",
     "    This group has 1 of 3, which is too few.",
-    "  A's attempt at timetable 1, among B and C, may have succeeded.",
+    "  B's attempt at timetable 2, among B and C, may have succeeded.",
     "    This group has 1 of 2, exactly half, but lacks the top-ranked B.",
-    "  A's attempt at timetable 1 failed, since D never recorded it.",
+    "  B's attempt at timetable 3 failed, since D never recorded it.",
   ]
 }
 

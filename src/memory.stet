@@ -3,22 +3,27 @@ import ./group { Group, PanelId }
 import ./lineage { Lineage }
 import ./timetable { Timetable }
 
-// Every try at a change has a round of its own. The leader's id breaks ties between numbers.
+// A leader starts a new round whenever it asks the panels what they remember. A round leads to at
+// most one attempt, and so identifies it. The leader's id breaks ties between numbers.
 pub data Round { number: Size, leader: PanelId }
 
 pub Round is Ordered
 
 // A timetable, and the group that took part in deciding it. The member that breaks a tie between
 // that group's halves is decided with it, so that both halves always agree on which one it is.
+//
+// Each attempt is built on one parent: its group's newest unresolved attempt, or else the last
+// commit. Its `ancestors` are that parent, the parent's parent, and so on back to the installation.
+// Its `lineage` has just those of them that were unresolved when they were built on. Only those
+// can ever be called failed, so a warning needs no more, as warnings.stet proves.
 pub data Session {
   round: Round,
   group: Group,
   top_ranked: PanelId,
   timetable: Timetable,
-  try_number: Int = 1,  // among its leader's attempts at this timetable's number
-  lineage: Lineage = Lineage.new(),
-  // The round of every session that led to this one. No panel stores or sends it.
-  ancestors: ProofOnly<List<Round>> = proof_only([]),
+  try_number: Int,                    // among its leader's attempts at this timetable's number
+  ancestors: ProofOnly<List<Round>>,  // for claims alone, so no panel stores or sends it
+  lineage: Lineage,                   // stored and sent with the rest
 }
 
 // Directly, or through other sessions.
@@ -39,11 +44,17 @@ pub type Memory {
 pub const installation = Round { number: 0, leader: 0 }
 
 pub fn Memory.new(everyone: Group) -> Memory {
-  timetable = Timetable.blank()
-  Memory {
-    committed: Session { round: installation, group: everyone, top_ranked: 0, timetable },
-    attempts: [],
+  installed = Session {
+    round: installation,
+    group: everyone,
+    top_ranked: 0,
+    timetable: Timetable.blank(),
+    try_number: 1,
+    ancestors: proof_only([]),
+    lineage: Lineage.new(),
   }
+
+  Memory { committed: installed, attempts: [] }
 }
 
 // Whether it has this round's attempt, or a commit that makes the attempt unnecessary.

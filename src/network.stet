@@ -1,6 +1,6 @@
 // A simulated network of panels. Its caller decides when each message arrives and when each leader
 // stops waiting, so messages can be lost, delayed, reordered and repeated.
-part ancestry, entitlement, guarantees, naming, provenance
+part entitlement, guarantees, naming, refusals, warnings
 
 import ./conduct { Step }
 import ./group { Group, PanelId, same_members, successors_overlap }

@@ -176,8 +176,8 @@ fn Panel.decide(edit self, gathered: Gathering) -> Reaction {
     top_ranked,
     timetable,
     try_number,
-    lineage: verdict.next_lineage(),
     ancestors: proof_only(parent.ancestors + [parent.round]),
+    lineage: verdict.next_lineage(),
   }
 
   @task = :confirming(Confirming { attempt, recorded_by: [] })

@@ -1,10 +1,8 @@
-import ./samples { memory_with, morning, night, round, session }
-
-fn panel(id: PanelId) -> Panel { Panel.new(id, Group.of([0, 1, 2, 3, 4])) }
+import ./samples { memory_with, morning, new_panel, night, round, session }
 
 // Panel 0, once it has asked for a change in round 1 and these panels have reported.
 fn leader_hearing(reporters: [PanelId], attempts: [Session] = []) -> Panel {
-  var leader = panel(0)
+  var leader = new_panel(0)
   _ = leader.handle(:requested(:set(night), Ranking.new(5)))
   for from in reporters {
     _ = leader.receive(from, :report(round(1), memory_with(attempts)))
@@ -57,7 +55,7 @@ test "an outdated leader asks again, and builds on the attempt that it hears of"
 }
 
 test "a promise and an attempt outlast a power cut" {
-  var member = panel(1)
+  var member = new_panel(1)
   _ = member.receive(0, :attempt(session(1, [0, 1, 2])))
   _ = member.receive(0, :ask(round(3)))
   _ = member.handle(:lost_power)
@@ -68,7 +66,7 @@ test "a promise and an attempt outlast a power cut" {
 }
 
 test "an attempt's top-ranked panel is by the leader's ranking, even if it had to ask again" {
-  var ranking = Ranking.new(5), leader = panel(0)
+  var ranking = Ranking.new(5), leader = new_panel(0)
   for preferred in [2, 4] { ranking.prefer(preferred) }
   _ = leader.handle(:requested(:regroup, ranking))
   _ = leader.receive(1, :outdated(round(1), round(5)))

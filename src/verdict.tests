@@ -1,4 +1,4 @@
-import ./samples { memory_with, round, session }
+import ./samples { memory_with, round, session, session_after }
 
 fn report(from: PanelId, attempts: [Session] = []) -> Report {
   Report { from, memory: memory_with(attempts) }
@@ -29,13 +29,14 @@ test "an unresolved attempt binds the group, and is built on" {
 test "every unresolved attempt binds, and not only the newest" {
   (older, newer) = (session(1, [0, 1, 2]), session(2, [2, 3, 4]))
   verdict = Verdict.of([report(3, [newer]), report(2, [older, newer]), report(4, [newer])])
-  expect verdict.unresolved.map(attempt => attempt.round) == [round(1), round(2)]
+  expect verdict.unresolved.map(attempt => attempt.round) == [older.round, newer.round]
   expect not verdict.allows_change()
 }
 
 test "a later commit resolves an attempt" {
-  reports = [report(2, [session(1, [0, 1, 2])]), report_with_commit(3, session(2, [2, 3]))]
-  verdict = Verdict.of(reports)
+  attempt = session(1, [0, 1, 2])
+  later = session_after(memory_with([attempt]), [1, 2, 3])
+  verdict = Verdict.of([report(2, [attempt]), report_with_commit(3, later)])
   expect verdict.allows_change() and verdict.unresolved.is_empty() and verdict.failed.is_empty()
 }
 
