@@ -27,11 +27,11 @@ pub type Event = requested(Change, Ranking) | heard(from: PanelId, Message) | ti
 pub type Notice =
   | unanswered
   | judged(Verdict, Change)
-  | recorded(Session)
-  | declined(Session)
   | gave_up(Session, silent: List<PanelId>)
-  | committed(Session)
-  | already_past(Session)
+  | received(Session, Response)
+
+// What a member does with an attempt, or with a commit.
+pub type Response = recorded | declined | committed | already_past
 
 pub data Reaction { message: Message? = none, notice: Notice? = none }
 
@@ -186,10 +186,10 @@ fn Panel.decide(edit self, gathered: Gathering) -> Reaction {
 
 // A later leader was told what this panel remembers, and relies on nothing older being added.
 fn Panel.record(edit self, attempt: Session) -> Reaction {
-  if attempt.round < @promised { return Reaction { notice: :declined(attempt) } }
+  if attempt.round < @promised { return Reaction { notice: :received(attempt, :declined) } }
   @promised = attempt.round
   @memory.record(attempt)
-  Reaction { message: :recorded(attempt.round), notice: :recorded(attempt) }
+  Reaction { message: :recorded(attempt.round), notice: :received(attempt, :recorded) }
 }
 
 // A majority of the group wouldn't do, since a later group may hold any one of its members.
@@ -207,8 +207,11 @@ fn Panel.count_record(edit self, round: Round, from: PanelId) -> Reaction {
 }
 
 fn Panel.commit(edit self, session: Session) -> Reaction {
-  if session.round <= @memory.committed.round { return Reaction { notice: :already_past(session) } }
+  if session.round <= @memory.committed.round {
+    return Reaction { notice: :received(session, :already_past) }
+  }
+
   if session.round > @promised { @promised = session.round }
   @memory.commit(session)
-  Reaction { notice: :committed(session) }
+  Reaction { notice: :received(session, :committed) }
 }

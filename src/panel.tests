@@ -59,7 +59,7 @@ test "a promise and an attempt outlast a power cut" {
   _ = member.receive(0, :attempt(session(1, [0, 1, 2])))
   _ = member.receive(0, :ask(round(3)))
   _ = member.handle(:lost_power)
-  expect member.receive(0, :attempt(session(2, [0, 1, 2]))).notice is some(:declined(_))
+  expect member.receive(0, :attempt(session(2, [0, 1, 2]))).notice is some(:received(_, :declined))
   expect member.receive(0, :ask(round(2))).message is some(:outdated(_, _))
   expect member.receive(0, :ask(round(4))).message is some(:report(_, memory))
     and memory.attempts.map(attempt => attempt.round) == [round(1)]

@@ -2,94 +2,92 @@
 import ./explain { attempt_name, change_noun, names, timetable_text, verdict_lines }
 import ./group { Group, PanelId }
 import ./memory { Round, Session }
-import ./panel { Message, Notice }
+import ./panel { Message, Notice, Response }
 import ./ranking { Ranking }
-import ./script { Roster }
+import ./script { Roster, Stage }
 import ./timetable { Change }
 import ./verdict { Verdict }
 
-type Happening = noticed(Notice) | missed_attempt(Session) | missed_commit(Session)
+// Its parts are told in this order, which is the order that they happen in.
+pub type Story {
+  decision: Decision? = none,  // A `resume` has none.
+  deliveries: Map<(Round, Fate), Delivery> = Map(),
+  timeouts: List<Timeout> = [],
+}
 
-type Deed =
-  | unanswered
-  | judged
-  | recorded
-  | declined
-  | gave_up
-  | committed
-  | already_past
-  | missed_attempt
-  | missed_commit
+data Decision { verdict: Verdict, change: Change }
 
-type Entry { happening: Happening, panels: List<PanelId> }
+// What became of an attempt or a commit that was sent to a member.
+type Fate = received(Response) | missed(Stage)
 
-pub type Story { entries: Map<(Deed, Round?), Entry> }
+// The panels at which a session met one fate.
+data Delivery { session: Session, panels: List<PanelId> }
 
-pub fn Story.new() -> Story { Story { entries: Map() } }
+data Timeout { attempt: Session, silent: List<PanelId> }
 
-pub fn Story.add(edit self, panel: PanelId, notice: Notice) { @note(panel, :noticed(notice)) }
+pub fn Story.new() -> Story { Story {} }
+
+pub fn Story.add(edit self, panel: PanelId, notice: Notice) {
+  match notice {
+    :judged(verdict, change) => @decision = Decision { verdict, change }
+    :received(session, response) => @add_delivery(panel, session, :received(response))
+    :gave_up(attempt, silent) => @timeouts.push(Timeout { attempt, silent })
+    :unanswered => panic("in a script, a leader always hears from itself")
+  }
+}
 
 // Other losses show in who is in the group, or in whom the leader waited for.
 pub fn Story.add_loss(edit self, recipient: PanelId, message: Message) {
   match message {
-    :attempt(session) => @note(recipient, :missed_attempt(session))
-    :commit(session) => @note(recipient, :missed_commit(session))
+    :attempt(session) => @add_delivery(recipient, session, :missed(:attempt))
+    :commit(session) => @add_delivery(recipient, session, :missed(:commit))
     :ask(_) | :report(_, _) | :outdated(_, _) | :recorded(_) => {}
   }
 }
 
-// Why the leader's group may or may not go ahead. It comes before the story's other lines.
+fn Story.add_delivery(edit self, panel: PanelId, session: Session, fate: Fate) {
+  edit delivery =
+    @deliveries.get_or_insert_by((session.round, fate), () => Delivery { session, panels: [] })
+  delivery.panels.push(panel)
+}
+
+// Why the leader's group may or may not go ahead. An automatic regroup leaves this out.
 pub fn Story.explanation(self, roster: Roster, ranking: Ranking) -> List<Text> {
-  some(:noticed(:judged(verdict, _))) = @entries.get((:judged, none))?.happening else return []
-  verdict_lines(roster, ranking, verdict)
+  decision = @decision else return []
+  verdict_lines(roster, ranking, decision.verdict)
 }
 
 pub fn Story.lines(self, roster: Roster) -> List<Text> {
-  @entries.values().flat_map(entry => entry.lines(roster))
+  var lines = List<Text>()
+  if @decision is some(decision) { lines += decision.lines(roster) }
+  for (_, fate), delivery in @deliveries { lines.push(delivery.line(roster, fate)) }
+  for timeout in @timeouts { lines.push(timeout.line(roster)) }
+  lines
 }
 
-fn Story.note(edit self, panel: PanelId, happening: Happening) {
-  edit entry = @entries.get_or_insert_by(topic(happening), () => Entry { happening, panels: [] })
-  entry.panels.push(panel)
+fn Decision.lines(self, roster: Roster) -> List<Text> {
+  noun = change_noun(@change)
+  if not @verdict.allows_change() { return ["The {noun} is refused."] }
+  if @verdict.unresolved.is_empty() { return [] }
+  ["The {noun} builds on {attempt_name(roster, @verdict.newest())}, so as not to undo it."]
 }
 
-// Happenings on one topic share a line. A story has only one leader that's gathering reports.
-fn topic(happening: Happening) -> (Deed, Round?) {
-  match happening {
-    :noticed(:unanswered) => (:unanswered, none)
-    :noticed(:judged(_, _)) => (:judged, none)
-    :noticed(:recorded(attempt)) => (:recorded, attempt.round)
-    :noticed(:declined(attempt)) => (:declined, attempt.round)
-    :noticed(:gave_up(attempt, _)) => (:gave_up, attempt.round)
-    :noticed(:committed(session)) => (:committed, session.round)
-    :noticed(:already_past(session)) => (:already_past, session.round)
-    :missed_attempt(attempt) => (:missed_attempt, attempt.round)
-    :missed_commit(session) => (:missed_commit, session.round)
-  }
-}
-
-fn Entry.lines(self, roster: Roster) -> List<Text> {
-  deed = match @happening {
-    :noticed(:judged(verdict, change)) => return consequence(roster, verdict, change)
-    :noticed(:unanswered) => "heard from nobody"
-    :noticed(:recorded(attempt)) => "recorded {attempt_name(roster, attempt)}"
-    :noticed(:declined(attempt)) =>
-      "declined {attempt_name(roster, attempt)}, having answered a later request"
-    :noticed(:gave_up(attempt, silent)) =>
-      "gave up on timetable {attempt.timetable.version}, with no word from {names(roster, silent)}"
-    :noticed(:committed(session)) => "committed {timetable_text(session.timetable)}"
-    :noticed(:already_past(session)) =>
-      "ignored the commit of timetable {session.timetable.version}, having a later one"
-    :missed_attempt(attempt) => "missed {attempt_name(roster, attempt)}"
-    :missed_commit(session) => "missed the commit of timetable {session.timetable.version}"
+fn Delivery.line(self, roster: Roster, fate: Fate) -> Text {
+  version = @session.timetable.version
+  deed = match fate {
+    :received(:recorded) => "recorded {attempt_name(roster, @session)}"
+    :received(:declined) =>
+      "declined {attempt_name(roster, @session)}, having answered a later request"
+    :received(:committed) => "committed {timetable_text(@session.timetable)}"
+    :received(:already_past) => "ignored the commit of timetable {version}, having a later one"
+    :missed(:attempt) => "missed {attempt_name(roster, @session)}"
+    :missed(:commit) => "missed the commit of timetable {version}"
   }
 
-  ["{names(roster, Group.of(@panels).members)} {deed}."]
+  "{names(roster, Group.of(@panels).members)} {deed}."
 }
 
-fn consequence(roster: Roster, verdict: Verdict, change: Change) -> List<Text> {
-  noun = change_noun(change)
-  if not verdict.allows_change() { return ["The {noun} is refused."] }
-  if verdict.unresolved.is_empty() { return [] }
-  ["The {noun} builds on {attempt_name(roster, verdict.newest())}, so as not to undo it."]
+fn Timeout.line(self, roster: Roster) -> Text {
+  (leader, version) = (roster.names[@attempt.round.leader], @attempt.timetable.version)
+  "{leader} gave up on timetable {version}, with no word from {names(roster, @silent)}."
 }
