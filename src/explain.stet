@@ -1,10 +1,78 @@
-// Puts verdicts and timetables into words.
+// Words the answers to a script's instructions. story.stet tells what the messages of a change did.
 import ./group { Group, PanelId, Share }
 import ./memory { Session, installation }
+import ./network { Network }
 import ./ranking { Ranking }
-import ./script { Roster }
+import ./script { Roster, Stage }
 import ./timetable { Change, Timetable }
 import ./verdict { Verdict }
+
+pub const nothing_paused: Text = "Nothing is paused."
+pub const regroup_waits: Text = "The regroup waits for resume."
+
+pub fn regroup_line(roster: Roster, leader: PanelId) -> Text {
+  "{roster.names[leader]} starts a regroup."
+}
+
+pub fn no_power_line(roster: Roster, leader: PanelId, change: Change) -> Text {
+  "{roster.names[leader]} has no power, so the {change_noun(change)} can't be entered there."
+}
+
+pub fn paused_line(roster: Roster, leader: PanelId, stage: Stage) -> Text {
+  "{roster.names[leader]} sent the {stage.name}, which is paused on its way."
+}
+
+pub fn mode_line(is_automatic: Bool) -> Text {
+  "Automatic regrouping is {if is_automatic { "on" } else { "off" }}."
+}
+
+pub fn prefer_lines(roster: Roster, ranking: Ranking, is_automatic: Bool) -> List<Text> {
+  var lines: List<Text> = [ranking_line(roster, ranking)]
+  if not is_automatic {
+    lines.push("A new ranking counts only once a change or a regroup is committed.")
+  }
+
+  lines
+}
+
+fn ranking_line(roster: Roster, ranking: Ranking) -> Text {
+  "The ranking is {names(roster, ranking.order)}."
+}
+
+pub fn status_lines(roster: Roster, network: Network, is_automatic: Bool) -> List<Text> {
+  var lines = List<Text>()
+  if is_automatic { lines.push(mode_line(is_automatic)) }
+  if network.ranking != Ranking.new(roster.names.size) {
+    lines.push(ranking_line(roster, network.ranking))
+  }
+
+  lines + panel_lines(roster, network) + group_lines(roster, network)
+}
+
+fn panel_lines(roster: Roster, network: Network) -> List<Text> {
+  var lines = List<Text>()
+  for id, panel in network.panels {
+    power = if network.wiring.has_power(id) { "on" } else { "off" }
+    timetable = timetable_text(panel.memory.committed.timetable)
+    lines.push("{roster.names[id]} is {power}, with {timetable}.")
+    for attempt in panel.memory.attempts {
+      lines.push("  It remembers {attempt_name(roster, attempt)}.")
+    }
+  }
+
+  lines
+}
+
+// The verdict on each group of panels that can hear each other.
+pub fn group_lines(roster: Roster, network: Network) -> List<Text> {
+  claim network.verdicts().is_empty()
+    or result
+      == network.verdicts().flat_map(verdict => verdict_lines(roster, network.ranking, verdict))
+
+  verdicts = network.verdicts()
+  if verdicts.is_empty() { return ["No panel has power."] }
+  verdicts.flat_map(verdict => verdict_lines(roster, network.ranking, verdict))
+}
 
 // Whether the group may make changes, and then each reason, indented.
 pub fn verdict_lines(roster: Roster, ranking: Ranking, verdict: Verdict) -> List<Text> {

@@ -2,6 +2,7 @@
 import cli
 import io
 import system
+import ./explain
 import ./script { Instruction, Mistake, Roster }
 import ./simulation { Simulation }
 
@@ -38,7 +39,7 @@ fn play(edit started: Simulation?, words: [Text]) -> List<Text> {
   }
 
   simulation = Simulation.new(Roster.parse(words))
-  lines = simulation.explain_groups()
+  lines = explain.group_lines(simulation.roster, simulation.network)
   started = simulation
   lines
 }

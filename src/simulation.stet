@@ -1,7 +1,7 @@
-// Carries out a script's instructions on a network, and says what came of each.
+// Carries out a script's instructions on a network. explain.stet and story.stet word the answers.
 part effects, going_dark, going_dark_lemmas, regrouping, runs, runs_lemmas
 
-import ./explain { attempt_name, change_noun, names, timetable_text, verdict_lines }
+import ./explain
 import ./group { Group, PanelId, same_members, satisfies_itself, survives_one_loss }
 import ./memory { Memory, Session }
 import ./network {
@@ -22,7 +22,11 @@ import ./verdict { Verdict }
 import ./wiring { Wiring, are_apart }
 
 // Between instructions, the messages in flight are the paused ones.
-pub type Simulation { pub readonly roster: Roster, network: Network, is_automatic: Bool = false }
+pub type Simulation {
+  pub readonly roster: Roster,
+  pub readonly network: Network,
+  is_automatic: Bool = false,
+}
   claim is_quiet(@network)
 
 pub fn Simulation.new(take roster: Roster) -> Simulation {
@@ -62,26 +66,16 @@ fn Simulation.carry_out(edit self, instruction: Instruction) -> List<Text> {
   match instruction {
     :change(leader, change, until) => return @change(leader, change, until)
     :resume => return @resume()
-    :prefer(panel) => {
-      @network.prefer(panel)
-      if @is_automatic { return [@explain_ranking()] }
-      return [
-        @explain_ranking(),
-        "A new ranking counts only once a change or a regroup is committed.",
-      ]
-    }
-    :auto(is_on) => {
-      @is_automatic = is_on
-      return [@explain_mode()]
-    }
-    :status => return @status()
+    :prefer(panel) => return @prefer(panel)
+    :auto(is_on) => return @set_automatic(is_on)
+    :status => return explain.status_lines(@roster, @network, @is_automatic)
     :off(group) => @switch_off(group)
     :on(group) => @switch_on(group)
     :split(parts) => @network.split(parts)
     :join => @network.split([])
   }
 
-  @explain_groups()
+  explain.group_lines(@roster, @network)
 }
 
 // Regroups the group that may make changes, unless it's settled. There's at most one such group.
@@ -94,51 +88,12 @@ fn Simulation.catch_up(edit self) -> List<Text> {
   proof verdicts_show_entitlement(@network, verdicts)
   verdict = verdicts.first_where(each => each.allows_change()) else return []
   if @network.has_settled(verdict) { return [] }
-  if not @network.in_flight.is_empty() { return ["The regroup waits for resume."] }
+  if not @network.in_flight.is_empty() { return [explain.regroup_waits] }
 
   leader = @network.ranking.top_of(verdict.group) else panic("a connected group has members")
   story = relay.enter(edit @network, leader, :regroup, none)
   proof change_settles_its_group(old @network, @network, leader, :regroup, none)
-  ["{@roster.names[leader]} starts a regroup."] + story.lines(@roster)
-}
-
-fn Simulation.status(self) -> List<Text> {
-  var lines = List<Text>()
-  if @is_automatic { lines.push(@explain_mode()) }
-  if @network.ranking != Ranking.new(@roster.names.size) { lines.push(@explain_ranking()) }
-  lines + @explain_panels() + @explain_groups()
-}
-
-fn Simulation.explain_ranking(self) -> Text {
-  "The ranking is {names(@roster, @network.ranking.order)}."
-}
-
-fn Simulation.explain_mode(self) -> Text {
-  "Automatic regrouping is {if @is_automatic { "on" } else { "off" }}."
-}
-
-pub fn Simulation.explain_groups(self) -> List<Text> {
-  claim @network.verdicts().is_empty()
-    or result
-      == @network.verdicts().flat_map(verdict => verdict_lines(@roster, @network.ranking, verdict))
-
-  verdicts = @network.verdicts()
-  if verdicts.is_empty() { return ["No panel has power."] }
-  verdicts.flat_map(verdict => verdict_lines(@roster, @network.ranking, verdict))
-}
-
-fn Simulation.explain_panels(self) -> List<Text> {
-  var lines = List<Text>()
-  for id, panel in @network.panels {
-    power = if @network.wiring.has_power(id) { "on" } else { "off" }
-    timetable = timetable_text(panel.memory.committed.timetable)
-    lines.push("{@roster.names[id]} is {power}, with {timetable}.")
-    for attempt in panel.memory.attempts {
-      lines.push("  It remembers {attempt_name(@roster, attempt)}.")
-    }
-  }
-
-  lines
+  [explain.regroup_line(@roster, leader)] + story.lines(@roster)
 }
 
 fn Simulation.switch_off(edit self, group: Group) {
@@ -190,9 +145,7 @@ fn Simulation.change(edit self, leader: PanelId, change: Change, until: Stage?) 
   }
 
   if not @network.wiring.has_power(leader) {
-    return [
-      "{@roster.names[leader]} has no power, so the {change_noun(change)} can't be entered there.",
-    ]
+    return [explain.no_power_line(@roster, leader, change)]
   }
 
   paused = @network.in_flight.size
@@ -206,7 +159,7 @@ fn Simulation.change(edit self, leader: PanelId, change: Change, until: Stage?) 
   }
 
   if until is some(stage) and @network.in_flight.size > paused {
-    lines.push("{@roster.names[leader]} sent the {stage.name}, which is paused on its way.")
+    lines.push(explain.paused_line(@roster, leader, stage))
   }
 
   lines
@@ -217,8 +170,18 @@ fn Simulation.resume(edit self) -> List<Text> {
   claim @network.attempted == old @network.attempted
   claim completes_attempts(@network, old @network) and @network.in_flight.is_empty()
 
-  if @network.in_flight.is_empty() { return ["Nothing is paused."] }
+  if @network.in_flight.is_empty() { return [explain.nothing_paused] }
 
   story = relay.resume(edit @network)
-  story.lines(@roster) + @explain_groups()
+  story.lines(@roster) + explain.group_lines(@roster, @network)
+}
+
+fn Simulation.prefer(edit self, panel: PanelId) -> List<Text> {
+  @network.prefer(panel)
+  explain.prefer_lines(@roster, @network.ranking, @is_automatic)
+}
+
+fn Simulation.set_automatic(edit self, is_on: Bool) -> List<Text> {
+  @is_automatic = is_on
+  [explain.mode_line(is_on)]
 }

@@ -31,7 +31,7 @@ fn line_for(command: Command) -> Text {
 fn compare(panel_count: Int, script: [Command]) -> List<Text> {
   var simulation = Simulation.new(Roster.parse(["panels"] + panel_names[..panel_count]))
   var model = Model.new(panel_count), printed = List<Text>()
-  expect simulation.explain_groups() == model.describe_groups()
+  expect explain.group_lines(simulation.roster, simulation.network) == model.describe_groups()
   for command in script {
     answer = simulation.play(command)
     expect answer == model.play(command)
@@ -252,7 +252,7 @@ test "an attempt keeps one name, and no two attempts share one" (seed: u64) {
   for command in random_script(edit rng, count) {
     _ = simulation.play(command)
     for attempt in simulation.attempts() {
-      name = attempt_name(simulation.roster, attempt)
+      name = explain.attempt_name(simulation.roster, attempt)
       expect names_by_round.get_or_insert(attempt.round, name) == name
       expect rounds_by_name.get_or_insert(name, attempt.round) == attempt.round
     }
@@ -298,7 +298,7 @@ test "a regroup is rid for good of each attempt that failed with no warning" (se
       for attempt in simulation.attempts() {
         is_new = attempt.timetable.settings.last()?.from == hour * 60
         if is_new {
-          entered[attempt_name(simulation.roster, attempt)] = hour * 60
+          entered[explain.attempt_name(simulation.roster, attempt)] = hour * 60
         }
       }
     }
