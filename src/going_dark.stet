@@ -13,6 +13,9 @@ pub fn changes_go_on_as_panels_go_dark(
   claim result
 
   var simulation = Simulation.new(roster)
+
+  // The panels start in step, since timetable 0 counts as decided by them all.
+  proof same_members(simulation.network.group_of(0), simulation.network.everyone)
   spec var are_all_committed = true
   for (panel, change) in outages {
     invariant are_all_committed
