@@ -1,4 +1,5 @@
-// Compares every line that the simulation prints with the plain model in model.tests.
+// Plays scripts on the simulation. A test that calls `compare` checks every printed line against
+// the plain model in model.tests. The last three tests look inside the panels instead.
 import random
 import ./memory { Round }
 import ./model { Command, Model, Pause, panel_names }
@@ -27,9 +28,17 @@ fn line_for(command: Command) -> Text {
   }
 }
 
+fn simulation_of(panel_count: Int) -> Simulation {
+  Simulation.new(Roster.parse(["panels"] + panel_names[..panel_count]))
+}
+
+fn Simulation.play(edit self, command: Command) -> List<Text> {
+  @run(Instruction.parse(words_of(line_for(command)), @roster))
+}
+
 // Plays the script on both, with a `status` after each line, and returns what the lines printed.
 fn compare(panel_count: Int, script: [Command]) -> List<Text> {
-  var simulation = Simulation.new(Roster.parse(["panels"] + panel_names[..panel_count]))
+  var simulation = simulation_of(panel_count)
   var model = Model.new(panel_count), printed = List<Text>()
   expect explain.group_lines(simulation.roster, simulation.network) == model.describe_groups()
   for command in script {
@@ -42,7 +51,10 @@ fn compare(panel_count: Int, script: [Command]) -> List<Text> {
   printed
 }
 
-// Changes pile up between resumes, and each has its own temperature, so it can be told apart.
+const whole_temperatures = 41  // from 0 to 40
+
+// Changes pile up between resumes. Each takes the next temperature, so it can be told apart, and
+// after the highest they start again from 0.
 fn random_script(edit rng: random.Rng, panel_count: Int) -> List<Command> {
   everyone = List.filled_by(panel_count, id => id)
   var script = List<Command>()
@@ -64,7 +76,7 @@ fn random_script(edit rng: random.Rng, panel_count: Int) -> List<Command> {
       11 | 12 => script.push(:prefer(one))
       else => {
         until: Pause? = if rng.chance(0.2) { none } else { rng.choice(Pause.all) }
-        degrees = script.count(command => command is :change(_, _, _, _)) % 41
+        degrees = script.count(command => command is :change(_, _, _, _)) % whole_temperatures
         change = Command.change(one, rng.below(24), degrees, until)
         script.push(if rng.chance(0.3) { :regroup(one, until) } else { change })
         if rng.chance(0.2) { script += [:off(several), :resume, :on(several)] }
@@ -79,6 +91,29 @@ test "the simulation agrees with a plain model" (seed: u64) {
   var rng = random.new(seed)
   panel_count = rng.between(1, 6)
   _ = compare(panel_count, random_script(edit rng, panel_count))
+}
+
+// Most of its attempts miss a panel, so they pile up and build on each other. Each change has its
+// own hour, so a timetable shows whether it has taken effect.
+fn interrupted_script(edit rng: random.Rng, panel_count: Int) -> List<Command> {
+  everyone = List.filled_by(panel_count, id => id)
+  var script = List<Command>()
+  for hour in 0..24 {
+    (leader, lost) = (rng.below(panel_count), rng.below(panel_count))
+    until = if rng.chance(0.8) { Pause.attempt } else { Pause.commit }
+    script += [:change(leader, hour, 21, until), :off([lost]), :resume]
+    repaired = everyone.filter(id => id != lost or rng.chance(0.3))
+    if rng.chance(0.5) { script.push(:on(repaired)) }
+    if rng.chance(0.3) { script.push(:regroup(leader, none)) }
+  }
+
+  script
+}
+
+test "the simulation agrees with the model while interrupted attempts pile up" (seed: u64) {
+  var rng = random.new(seed)
+  panel_count = rng.between(3, 6)
+  _ = compare(panel_count, interrupted_script(edit rng, panel_count))
 }
 
 test "the random scripts reach every kind of reason and outcome" {
@@ -216,16 +251,12 @@ test "whichever of five panels is preferred, it outlasts the others in any order
     and line.ends_with(": 06:00 21°C.")
 }
 
-fn Simulation.play(edit self, command: Command) -> List<Text> {
-  @run(Instruction.parse(words_of(line_for(command)), @roster))
-}
-
 fn Simulation.settings(self) -> List<List<Setting>> {
   @network.panels.map(panel => panel.memory.committed.timetable.settings)
 }
 
 test "whatever came before, prefer alters no panel's settings" (seed: u64) {
-  var rng = random.new(seed), simulation = Simulation.new(Roster.parse(["panels"] + panel_names))
+  var rng = random.new(seed), simulation = simulation_of(panel_names.size)
   for command in random_script(edit rng, panel_names.size) {
     before = simulation.settings()
     _ = simulation.play(command)
@@ -248,7 +279,7 @@ test "an attempt keeps one name, and no two attempts share one" (seed: u64) {
   var names_by_round = Map<Round, Text>()
   var rounds_by_name = Map<Text, Round>()
   count = rng.between(1, 6)
-  var simulation = Simulation.new(Roster.parse(["panels"] + panel_names[..count]))
+  var simulation = simulation_of(count)
   for command in random_script(edit rng, count) {
     _ = simulation.play(command)
     for attempt in simulation.attempts() {
@@ -257,29 +288,6 @@ test "an attempt keeps one name, and no two attempts share one" (seed: u64) {
       expect rounds_by_name.get_or_insert(name, attempt.round) == attempt.round
     }
   }
-}
-
-// Most of its attempts miss a panel, so they pile up and build on each other. Each change has its
-// own hour, so a timetable shows whether it has taken effect.
-fn interrupted_script(edit rng: random.Rng, panel_count: Int) -> List<Command> {
-  everyone = List.filled_by(panel_count, id => id)
-  var script = List<Command>()
-  for hour in 0..24 {
-    (leader, lost) = (rng.below(panel_count), rng.below(panel_count))
-    until = if rng.chance(0.8) { Pause.attempt } else { Pause.commit }
-    script += [:change(leader, hour, 21, until), :off([lost]), :resume]
-    repaired = everyone.filter(id => id != lost or rng.chance(0.3))
-    if rng.chance(0.5) { script.push(:on(repaired)) }
-    if rng.chance(0.3) { script.push(:regroup(leader, none)) }
-  }
-
-  script
-}
-
-test "the simulation agrees with the model while interrupted attempts pile up" (seed: u64) {
-  var rng = random.new(seed)
-  panel_count = rng.between(3, 6)
-  _ = compare(panel_count, interrupted_script(edit rng, panel_count))
 }
 
 // Whether the answer says that the attempt failed, with no warning under it.
@@ -291,7 +299,7 @@ fn writes_off(answer: [Text], name: Str) -> Bool {
 test "a regroup is rid for good of each attempt that failed with no warning" (seed: u64) {
   var rng = random.new(seed), entered = Map<Text, MinuteOfDay>(), discarded = Set<MinuteOfDay>()
   count = rng.between(3, 6)
-  var simulation = Simulation.new(Roster.parse(["panels"] + panel_names[..count]))
+  var simulation = simulation_of(count)
   for command in interrupted_script(edit rng, count) {
     answer = simulation.play(command)
     if command is :change(_, hour, _, _) {
