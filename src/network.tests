@@ -3,10 +3,17 @@ import ./memory { Round }
 import ./samples { morning, night }
 import ./timetable { Setting }
 
-fn Network.deliver_all(edit self) {
+// Messages arrive in a random order, and each has this chance of arriving again.
+data Shuffle { seed: u64, repeat_chance: F64 }
+
+// Goes on until nothing is in flight. With no shuffle, each message arrives once and in order.
+fn Network.deliver_all(edit self, shuffle: Shuffle? = none) {
+  var rng = random.new(shuffle?.seed else 0)
   while not @in_flight.is_empty() {
-    _ = @deliver(0)
-    @discard(0)
+    at = if shuffle is none { 0 } else { rng.below(@in_flight.size) }
+    _ = @deliver(at)
+    will_repeat = shuffle is some(how) and rng.chance(how.repeat_chance)
+    if not will_repeat { @discard(at) }
   }
 }
 
@@ -80,12 +87,7 @@ test "when all the panels lead a change at once, just one is committed" (seed: u
   }
 
   for _ in 0..2 {
-    while not network.in_flight.is_empty() {
-      at = rng.below(network.in_flight.size)
-      _ = network.deliver(at)
-      network.discard(at)
-    }
-
+    network.deliver_all(Shuffle { seed: rng.next(), repeat_chance: 0.0 })
     for leader in 0..4 { _ = network.time_out(leader) }
   }
 
@@ -152,21 +154,13 @@ test "through any faults there's one line of timetables, and a full repair reviv
   for _, (_, settings) in commits { expect settings.all(setting => final.settings.has(setting)) }
 }
 
-fn Network.deliver_shuffled(edit self, edit rng: random.Rng) {
-  while not @in_flight.is_empty() {
-    at = rng.below(@in_flight.size)
-    _ = @deliver(at)
-    if rng.chance(0.8) { @discard(at) }
-  }
-}
-
 // The proof of this only covers messages that arrive once and in order, as a script's do.
 test "a change goes as its verdict says, though messages are shuffled and repeated" (seed: u64) {
   var rng = random.new(seed)
   var network = Network.new(rng.between(2, 6))
   for step in 0..rng.below(400) { network.disturb(edit rng, step) }
   for panel in 0..network.panels.size { _ = network.time_out(panel) }
-  network.deliver_shuffled(edit rng)
+  network.deliver_all(Shuffle { seed: rng.next(), repeat_chance: 0.2 })
 
   for verdict in network.verdicts() {
     members = verdict.group.members
@@ -177,9 +171,9 @@ test "a change goes as its verdict says, though messages are shuffled and repeat
     }
 
     _ = network.request(leader, :set(night))
-    network.deliver_shuffled(edit rng)
+    network.deliver_all(Shuffle { seed: rng.next(), repeat_chance: 0.2 })
     _ = network.time_out(leader)
-    network.deliver_shuffled(edit rng)
+    network.deliver_all(Shuffle { seed: rng.next(), repeat_chance: 0.2 })
     expect network.versions() == expected
   }
 }

@@ -1,6 +1,6 @@
+import ./samples { morning, night }
+
 test "a change replaces the setting for its time, and the rest stay in order" {
-  night = Setting { from: 22 * 60, temperature: 16.0 }
-  morning = Setting { from: 6 * 60, temperature: 21.0 }
   warmer_night = Setting { ..night, temperature: 17.5 }
   var timetable = Timetable.blank()
   for setting in [night, morning, warmer_night] { timetable = timetable.with_change(:set(setting)) }

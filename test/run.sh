@@ -13,34 +13,37 @@ expect_exit() {
   [ "$code" = "$1" ] || { echo "$2: expected exit code $1, but got $code: $(cat err)"; exit 1; }
 }
 
+# Prints a script that names the panels P0 to P299, and goes on with what this awk code prints.
+among_300() {
+  awk 'BEGIN { printf "panels"; for (i = 0; i < 300; i++) printf " P%d", i; print "" }'
+  awk "BEGIN { $1 }"
+}
+
 # 300 buildings go dark one by one, with a change after each.
-awk 'BEGIN {
-  printf "panels"; for (i = 0; i < 300; i++) printf " P%d", i; print ""
+among_300 '
   for (i = 299; i > 0; i--) { print "off P" i; print "change P0 06:00", i / 10 }
-}' > shrink
+' > shrink
 expect_exit 0 shrink
 expect_last "P0 committed timetable 299: 06:00 0.1°C."
 
 # The same with automatic regroups and no change between, and then they all come back.
-awk 'BEGIN {
-  printf "panels"; for (i = 0; i < 300; i++) printf " P%d", i; print ""
+among_300 '
   print "change P0 06:00 21"; print "auto on"
   for (i = 299; i > 0; i--) print "off P" i
   for (i = 1; i < 300; i++) print "on P" i
   print "auto off"; print "split P0"; print "regroup P1"
-}' > regroup
+' > regroup
 expect_exit 0 regroup
 everyone_else=$(awk 'BEGIN { printf "P1"; for (i = 2; i < 299; i++) printf ", P%d", i }')
 expect_last "$everyone_else and P299 committed timetable 600: 06:00 21°C."
 
 # Each of 300 buildings is preferred in turn, and all but the last of them then go dark.
-awk 'BEGIN {
-  printf "panels"; for (i = 0; i < 300; i++) printf " P%d", i; print ""
+among_300 '
   print "change P0 06:00 21"; print "auto on"
   for (i = 0; i < 300; i++) print "prefer P" i
   for (i = 0; i < 299; i++) print "off P" i
   print "change P299 22:00 16"
-}' > prefer
+' > prefer
 expect_exit 0 prefer
 expect_last "P299 committed timetable 600: 06:00 21°C, 22:00 16°C."
 
