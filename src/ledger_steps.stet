@@ -78,12 +78,6 @@ pub proof fn step_extends(ledger: Ledger, step: Step) {
   claim ledger.after(step).extends(ledger)
 }
 
-pub proof fn stays_decided(earlier: Ledger, later: Ledger, session: Session) {
-  require later.extends(earlier)
-  claim if earlier.is_proposed(session) { later.is_proposed(session) }
-  claim if earlier.is_decided(session) { later.is_decided(session) }
-}
-
 proof fn stays_backed(earlier: Ledger, later: Ledger, memory: Memory) {
   require later.extends(earlier), earlier.backs(memory)
   claim later.backs(memory)

@@ -1,4 +1,6 @@
-// How the superintendent ranks the panels. It's only used for what is decided from now on.
+// How the superintendent ranks the panels now. It picks the panel that breaks a tie over each new
+// change, and the leader of an automatic regroup. Explanations use it too, to say when an earlier
+// change's panel is only "formerly top-ranked". It never alters how an earlier change's tie goes.
 import ./group { Group, PanelId }
 
 pub type Ranking { pub readonly order: List<PanelId> }  // the top-ranked panel first

@@ -58,8 +58,9 @@ pub fn Mistake.message(self) -> Text {
   }
 }
 
-// The words before any comment, which starts at a word that begins with #. A bar is a word, with or
-// without spaces around it.
+// The words before any comment, which starts at a word that begins with #. It's a mistake if that
+// word has a digit after its #, unless it's the line's first. A bar is a word, with or without
+// spaces around it.
 pub fn words_of(line: [u8]) -> List<Text> {
   text = line.utf8() else fail Mistake.not_utf8
   if text.trim().has('\r') { fail Mistake.stray_return }
