@@ -31,27 +31,15 @@ Comments in src/ cite these rules by number.
 
 ## Other rules that a user would notice
 
-- The panels start powered and connected, with an empty timetable 0 that counts as decided by all.
 - A change replaces the setting for its time of day. It counts as a change even if the temperature is
-  the same. A regroup is voted on, and takes the next number, even if nothing is out of date.
-- The deciding group only shrinks or grows, and a repaired panel only catches up, with a change or a
-  regroup.
-- Only `auto on`, `off`, `on`, `split`, `join`, `resume` and `prefer` start an automatic regroup, after
-  all else that they do, and only in a group that may make changes and isn't settled. Its top-ranked
-  member leads it, by the ranking as it is then. It waits while any message is paused, even one that
-  can no longer arrive.
+  the same, and a regroup that's entered by hand goes ahead even if nothing is out of date.
+- An automatic regroup waits even for a paused message that can no longer arrive.
 - The ranking is the superintendent's, so no outage or split keeps it from a change that's entered.
-- A `prefer` that leaves a settled group with the same top-ranked member starts no regroup there.
 - Of several members that never recorded an attempt, an explanation names the first in the `panels`
   line, whatever the ranking.
-- An attempt is resolved for a group if a member has committed it or a later change, or if a member
-  that it needed never recorded it, since it then can't have succeeded. Any other attempt that a
-  member remembers is unresolved, even if its leader is in the group and gave up on it.
-- An unresolved attempt may have been committed elsewhere, so the next change builds on it, or on the
-  newest if there are several. A change whose leader "gave up" can therefore still take effect.
-- "Failed" isn't final by itself. A panel forgets an attempt only when it commits that change or a
-  later one. So if the panel that never recorded it drops out first, the attempt is unresolved again,
-  and its change can take effect.
+- An attempt is resolved for a group once any member has committed it or a later change. Having its
+  leader in the group doesn't resolve it, even if the leader gave up on it.
+- A panel forgets an attempt, even a failed one, only when it commits that change or a later one.
 - A temperature is in Celsius, with at most one decimal place.
 - Names are case-sensitive, and can't have a comma, a bar, a #, a control character or any kind of
   space, such as a no-break one. Nor can a name be all invisible characters.

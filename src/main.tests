@@ -6,6 +6,7 @@ const shutdown: [u8] = embed "../examples/shutdown.txt"
 const shutdown_story: [u8] = embed "../examples/shutdown.out"
 const interrupted: [u8] = embed "../examples/interrupted.txt"
 const interrupted_story: [u8] = embed "../examples/interrupted.out"
+const readme: [u8] = embed "../README.md"
 const transcripts = embed "../test/transcripts/"
 
 pub fn with_tool(scene: fn()) { scenarios.run(main, autostart: false, files: [], scene) }
@@ -63,6 +64,22 @@ test "the shutdown example" with scenarios { expect_story(shutdown, shutdown_sto
 
 test "the example of an interrupted change" with scenarios {
   expect_story(interrupted, interrupted_story)
+}
+
+// An example is an indented block that begins with a `printf` of its script.
+test "each example in README.md runs as shown" with scenarios {
+  page = readme.utf8_lossy()
+  examples = page.split_text("\n    $ printf '").list()[1..]
+  expect examples.size == 3
+  (script, some(rest)) = examples[each(0..examples.size)].cut_text("' | tmp/main\n")
+    else panic("an example pipes its script to the command")
+  var shown = ""
+  for line in rest.lines() {
+    if not line.is_empty() and not line.starts_with("    ") { break }
+    shown.add("{line.trim_prefix("    ")}\n")
+  }
+
+  with_tool(() => { expect output_of(script.replace("\\n", "; ")) == shown })
 }
 
 test "a file may have CR LF, no last line ending, and names that only look alike" with scenarios {
