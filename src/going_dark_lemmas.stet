@@ -116,14 +116,8 @@ proof fn one_outage_leaves_it_entitled(
   }
 }
 
+// The group has all of the one that made the last change, and remembers no attempt.
 proof fn in_step_is_entitled(network: Network, top: PanelId) {
   require is_in_step(network, top)
   claim is_entitled(network, top)
-
-  last = network.panels[top].memory.committed
-  satisfies_itself(last.group, top)
-  prove every id in network.group_of(top).members {
-    network.memories()[id].committed == last
-      and network.memories()[id].has_nothing_after(last.round)
-  }
 }

@@ -55,11 +55,6 @@ pub spec fn Group.satisfies(self, earlier: Group, top: PanelId) -> Bool {
   twice_present > earlier.members.size or (twice_present == earlier.members.size and has_top)
 }
 
-pub proof fn satisfies_itself(group: Group, top: PanelId) {
-  require group.has(top)
-  claim group.satisfies(group, top)
-}
-
 // A group that has the top-ranked panel can lose any other one.
 pub proof fn survives_one_loss(earlier: Group, top: PanelId, rest: Group, lost: PanelId) {
   require earlier.has(top), lost != top

@@ -2,7 +2,7 @@
 part effects, going_dark, going_dark_lemmas, regrouping, runs, runs_lemmas
 
 import ./explain
-import ./group { Group, PanelId, same_members, satisfies_itself, survives_one_loss }
+import ./group { Group, PanelId, same_members, survives_one_loss }
 import ./memory { Memory, Session }
 import ./network {
   Network, everyone_is_entitled, holds_only_attempted, is_entitled, may_change, stays_passed_over,
